@@ -1,0 +1,52 @@
+// A UDP time server that answers with the earliest and the latest that the time could be.
+import cli
+import net
+import serving
+import tasks
+import ./answers
+import ./protocol
+
+data Options is cli.Cli {
+  listen: net.Address,  // where to receive requests
+}
+
+data Datagram { sender: net.Peer, bytes: List<u8> }
+
+data SocketFailed {}
+
+fn next_datagram(socket: net.Socket) -> tasks.Next<Datagram> {
+  var bytes = List<u8>()
+  match Udp.receive(socket, edit bytes, protocol.max_request_size) {
+    :ok(_, sender) => :ok(Datagram { sender, bytes })
+    :refused | :timed_out => :not_yet
+    :closed | :canceled | :malformed => :done
+  }
+}
+
+fn handle_datagram(socket: net.Socket, datagram: Datagram) {
+  request = protocol.parse_request(datagram.bytes) else return
+  reply = protocol.format_reply(request.id, answers.answer(request.question))
+
+  // A reply that can't be sent is like one that the network lost: the caller asks again.
+  _ = Udp.reply(socket, datagram.sender, reply)
+}
+
+// Answers requests until it's canceled.
+fn serve(socket: net.Socket) {
+  tasks.workers<Datagram>(
+    limits: tasks.request_limits,
+    () => next_datagram(socket),
+    datagram => handle_datagram(socket, datagram),
+  )
+  if not tasks.is_canceled() { fail SocketFailed {} }
+}
+
+// The exit code is 0 after SIGTERM, 2 for a bad option, and 1 for any other failure.
+fn main() {
+  options = cli.read<Options>("honest-time")
+  _serving = serving.begin()
+  socket = net.listen_udp(options.listen.host, options.listen.port)
+  port = LocalPort.of_socket(socket) else fail SocketFailed {}
+  Console.line("listening on {options.listen.line_with_port(port)}")
+  tasks.cancel_when(() => serve(socket), () => { _ = Signal.wait_for_term() })
+}

@@ -1,0 +1,53 @@
+// The wire format. A request is one datagram of words, `ID COMMAND ARGUMENTS`, and its reply is one
+// line that begins with the same ID.
+import ./range { Order, Range }
+
+pub const max_request_size = 1200
+const max_id_size = 32
+const id_characters = ascii_set_where(c => c is 'a'..='z' | 'A'..='Z' | '0'..='9' | '-' | '_')
+
+// In microseconds, from 1970 to the end of the year 9999. Today's time in nanoseconds is too large.
+pub type Instant = Int where 0 <= it <= 253_402_300_799_999_999
+
+// `invalid` is a known command with the wrong arguments.
+pub type Question = order(Range, Range) | invalid
+
+pub data Request { id: Text, question: Question }
+
+pub type Answer = ordered(Order) | invalid
+
+// Returns none for a datagram that gets no reply. No reply begins with a command's name, so two
+// servers can't be tricked into answering each other forever.
+pub fn parse_request(datagram: [u8]) -> Request? {
+  words = (try datagram.utf8()).words().list()
+  [id, command, ..] = words[..] else return none
+  if id.size > max_id_size or not id.bytes.all(c => id_characters.has(c)) { return none }
+
+  arguments = words[2..]
+  question = match command {
+    "order" => parse_order(arguments)
+    else => return none
+  }
+
+  Request { id, question: question else :invalid }
+}
+
+fn parse_order(arguments: [Str]) -> Question? {
+  [a, b, c, d] = arguments else return none
+  :order(try parse_range(a, b), try parse_range(c, d))
+}
+
+fn parse_range(first: Str, last: Str) -> Range? {
+  earliest = try parse_instant(first)
+  latest = try parse_instant(last)
+  if earliest <= latest { Range { earliest, latest } } else { none }
+}
+
+fn parse_instant(word: Str) -> Instant? { Instant.of(try word.parse_digits(10)) }
+
+pub fn format_reply(id: Str, answer: Answer) -> Text {
+  match answer {
+    :ordered(order) => "{id} {order.name}\n"
+    :invalid => "{id} invalid\n"
+  }
+}
