@@ -3,11 +3,14 @@
 // Both ends are in microseconds since 1970 (UTC), and both belong to the range.
 pub data Range { earliest: Int, latest: Int } where earliest <= latest
 
-// The true time doesn't move in whole microseconds, so claims count it in picoseconds.
 pub const picos_per_micro = 1_000_000
 
-pub spec fn Range.contains(self, picos: Int) -> Bool {
-  @earliest * picos_per_micro <= picos <= @latest * picos_per_micro
+// The true time doesn't move in whole microseconds, so claims count it in picoseconds. Today's
+// count needs more than 64 bits, so a claim about `every time: Int` would leave it out.
+pub spec data FineTime { picos: Int }
+
+pub spec fn Range.contains(self, time: FineTime) -> Bool {
+  @earliest * picos_per_micro <= time.picos <= @latest * picos_per_micro
 }
 
 pub type Order = before | after | overlap
@@ -17,9 +20,10 @@ pub fn Range.order(self, other: Range) -> Order {
   claim (result is :overlap) == (max(@earliest, other.earliest) <= min(@latest, other.latest))
 
   // Wherever in their ranges two events happened, they're never put in the wrong order.
-  claim every mine: Int, theirs: Int {
+  claim every mine: FineTime, theirs: FineTime {
     if @contains(mine) and other.contains(theirs) {
-      (result is not :before or mine < theirs) and (result is not :after or mine > theirs)
+      (result is not :before or mine.picos < theirs.picos)
+        and (result is not :after or mine.picos > theirs.picos)
     }
   }
 

@@ -1,5 +1,5 @@
 // A sample of a reference clock, and how it widens as it ages.
-import ./range { Range, picos_per_micro }
+import ./range { FineTime, Range, picos_per_micro }
 
 // A reading of this machine's monotonic clock, rounded down to a microsecond.
 pub type Tick = Int where 0 <= it <= 1 << 53
@@ -30,19 +30,19 @@ fn most_elapsed(ticks: Tick, drift: DriftPpm) -> Int {
 pub data Sample { range: Range, asked_at: Tick, heard_at: Tick } where asked_at <= heard_at
 
 // Whether the limit on drift has held since the sample was read, and the clock was right then.
-// `truth` is the true time at `now`, in picoseconds.
-pub spec fn Sample.is_right(self, now: Int, truth: Int, drift: Int) -> Bool {
-  any read_at: Int, truth_then: Int {
+// `truth` is the true time at `now`.
+pub spec fn Sample.is_right(self, now: Int, truth: FineTime, drift: Int) -> Bool {
+  any read_at: Int, truth_then: FineTime {
     @asked_at <= read_at <= @heard_at
       and @range.contains(truth_then)
-      and is_within_drift(now - read_at, truth - truth_then, drift)
+      and is_within_drift(now - read_at, truth.picos - truth_then.picos, drift)
   }
 }
 
 // Returns what the sample says about the time at `now`.
 pub fn Sample.range_at(self, now: Tick, drift: DriftPpm) -> Range {
   require @heard_at <= now
-  claim every truth: Int {
+  claim every truth: FineTime {
     if @is_right(now, truth, drift) { result.contains(truth) }
   }
 
