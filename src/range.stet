@@ -9,9 +9,13 @@ pub const picos_per_micro = 1_000_000
 // count needs more than 64 bits, so a claim about `every time: Int` would leave it out.
 pub spec data FineTime { picos: Int }
 
+pub spec fn fine(micros: Int) -> FineTime { FineTime { picos: micros * picos_per_micro } }
+
 pub spec fn Range.contains(self, time: FineTime) -> Bool {
   @earliest * picos_per_micro <= time.picos <= @latest * picos_per_micro
 }
+
+pub fn Range.has(self, instant: Int) -> Bool { @earliest <= instant <= @latest }
 
 pub type Order = before | after | overlap
 

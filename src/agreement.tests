@@ -1,0 +1,40 @@
+fn span(earliest: Int, latest: Int) -> Range? { Range { earliest, latest } }
+
+test "with no faults allowed, the range is what all the clocks share" {
+  expect agreed_range([span(0, 10), span(4, 20), span(2, 8)], 0) == span(4, 8)
+  expect agreed_range([span(0, 10), span(4, 20), span(11, 12)], 0) is none
+  expect agreed_range([span(3, 5)], 0) == span(3, 5)
+}
+
+test "a clock that is far off has no effect on the range" {
+  expect agreed_range([span(0, 10), span(4, 20), span(90, 99)], 1) == span(4, 10)
+}
+
+test "a liar that overlaps the right clocks can't narrow the range" {
+  expect agreed_range([span(0, 10), span(0, 10), span(9, 10)], 1) == span(0, 10)
+}
+
+test "when either of two clocks could be the liar, the range covers both" {
+  expect agreed_range([span(0, 2), span(0, 10), span(8, 10)], 1) == span(0, 10)
+}
+
+test "clocks that only touch still agree" {
+  expect agreed_range([span(0, 5), span(5, 9), span(20, 30)], 1) == span(5, 5)
+}
+
+test "silence widens the range, since one of the clocks that are left may be the liar" {
+  expect agreed_range([span(0, 10), span(4, 20), none], 1) == span(0, 20)
+}
+
+test "without a majority there's no range" {
+  expect agreed_range([none, none, none], 1) is none
+  expect agreed_range([span(0, 10), none, none], each(0, 1)) is none
+  expect agreed_range([span(0, 10), span(11, 20), none], 1) is none
+  expect agreed_range([span(0, 1), span(0, 1), span(5, 6), span(5, 6)], 1) is none
+}
+
+test "a majority isn't enough if more clocks contradict it than may be faulty" {
+  views = [span(0, 5), span(0, 5), span(0, 5), span(8, 9), span(8, 9)]
+  expect agreed_range(views, 1) is none
+  expect agreed_range(views, 2) == span(0, 5)
+}
