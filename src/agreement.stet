@@ -85,3 +85,49 @@ pub fn agreed_range(views: [Range?], max_faulty: Size) -> Range? {
   span = Range { earliest: try ends.min(), latest: try ends.max() }
   if ends.any(end => 2 * count_for(views, end) > views.size) { span } else { none }
 }
+
+pub type Standing = used | excluded | silent
+
+// Returns each clock's standing. One that supports no possible instant can't be right.
+pub fn standings(views: [Range?], max_faulty: Size) -> List<Standing> {
+  claim result.size == views.size
+  claim every i, view in views { (result[i] is :silent) == (view is none) }
+
+  // A clock is used exactly when it supports a possible instant.
+  claim every i, view in views {
+    if result[i] is :used {
+      any time: FineTime {
+        supports(view, time) and is_possible(views, max_faulty, time)
+      }
+    }
+  }
+
+  claim every i, view in views {
+    every time: FineTime {
+      if supports(view, time) and is_possible(views, max_faulty, time) { result[i] is :used }
+    }
+  }
+
+  ends = possible_ends(views, max_faulty)
+  proof supporters_have_an_end(views, max_faulty, ends)
+  views.map(view => {
+    range = view else return Standing.silent
+    if ends.any(end => range.has(end)) { :used } else { :excluded }
+  })
+}
+
+spec fn is_apart(view: Range?, other: Range) -> Bool {
+  view is some(range) and (range.latest < other.earliest or other.latest < range.earliest)
+}
+
+pub proof fn outvoted_clock_is_excluded(views: [Range?], max_faulty: Size, i: Int, range: Range) {
+  require 2 * max_faulty < views.size, 0 <= i < views.size, views[i] == range
+  require 2 * views.count(view => is_apart(view, range)) > views.size
+  claim standings(views, max_faulty)[i] is :excluded
+
+  prove every time: FineTime {
+    if range.contains(time) { not is_possible(views, max_faulty, time) }
+  } by {
+    prove views.count(view => contradicts(view, time)) >= views.count(view => is_apart(view, range))
+  }
+}

@@ -82,3 +82,21 @@ proof fn ends_stand_for_all(views: [Range?], max_faulty: Int, ends: [Int]) {
     }
   }
 }
+
+proof fn supporters_have_an_end(views: [Range?], max_faulty: Int, ends: [Int]) {
+  require every end: Int {
+    if is_end(views, end) and is_possible(views, max_faulty, fine(end)) { ends.has(end) }
+  }
+
+  claim every time: FineTime {
+    every view in views {
+      if supports(view, time) and is_possible(views, max_faulty, time) {
+        any end in ends { supports(view, fine(end)) }
+      }
+    }
+  } by {
+    if overlap_at(views, time) is some(overlap) {
+      more_support_is_as_good(views, time, fine(overlap.earliest))
+    }
+  }
+}
