@@ -3,8 +3,13 @@
 import ./range { Order, Range }
 
 pub const max_request_size = 1200
-const max_id_size = 32
-const id_characters = ascii_set_where(c => c is 'a'..='z' | 'A'..='Z' | '0'..='9' | '-' | '_')
+
+// A request's ID or a clock's name. Neither can hold a character that has a meaning in a reply.
+pub type Name = Text where is_name(it), "has to be 1 to 32 letters, digits, dashes or underscores"
+
+fn is_name(word: Str) -> Bool {
+  1 <= word.size <= 32 and word.bytes.all(c => c is 'a'..='z' | 'A'..='Z' | '0'..='9' | '-' | '_')
+}
 
 // In microseconds, from 1970 to the end of the year 9999. Today's time in nanoseconds is too large.
 pub type Instant = Int where 0 <= it <= 253_402_300_799_999_999
@@ -12,7 +17,7 @@ pub type Instant = Int where 0 <= it <= 253_402_300_799_999_999
 // `invalid` is a known command with the wrong arguments.
 pub type Question = order(Range, Range) | invalid
 
-pub data Request { id: Text, question: Question }
+pub data Request { id: Name, question: Question }
 
 pub type Answer = ordered(Order) | invalid
 
@@ -21,7 +26,7 @@ pub type Answer = ordered(Order) | invalid
 pub fn parse_request(datagram: [u8]) -> Request? {
   words = (try datagram.utf8()).words().list()
   [id, command, ..] = words[..] else return none
-  if id.size > max_id_size or not id.bytes.all(c => id_characters.has(c)) { return none }
+  if not is_name(id) { return none }
 
   arguments = words[2..]
   question = match command {
