@@ -2,12 +2,16 @@
 import cli
 import net
 import serving
+import settings
 import tasks
 import ./answers
+import ./config { Config }
+import ./polling { Board, Samples }
 import ./protocol
 
 data Options is cli.Cli {
   listen: net.Address,  // where to receive requests
+  config: cli.File,     // a JSON file with the limits and the clocks
 }
 
 data Datagram { sender: net.Peer, bytes: List<u8> }
@@ -23,30 +27,42 @@ fn next_datagram(socket: net.Socket) -> tasks.Next<Datagram> {
   }
 }
 
-fn handle_datagram(socket: net.Socket, datagram: Datagram) {
+fn handle_datagram(socket: net.Socket, config: Config, datagram: Datagram) {
   request = protocol.parse_request(datagram.bytes) else return
-  reply = protocol.format_reply(request.id, answers.answer(request.question))
+
+  // The tick is read second, so that no sample can be newer than it.
+  samples = Samples.latest()
+  answer = answers.answer(request.question, config, samples, polling.current_tick())
+  reply = protocol.format_reply(request.id, answer)
 
   // A reply that can't be sent is like one that the network lost: the caller asks again.
   _ = Udp.reply(socket, datagram.sender, reply)
 }
 
 // Answers requests until it's canceled.
-fn serve(socket: net.Socket) {
+fn serve(socket: net.Socket, config: Config) {
   tasks.workers<Datagram>(
     limits: tasks.request_limits,
     () => next_datagram(socket),
-    datagram => handle_datagram(socket, datagram),
+    datagram => handle_datagram(socket, config, datagram),
   )
   if not tasks.is_canceled() { fail SocketFailed {} }
 }
 
-// The exit code is 0 after SIGTERM, 2 for a bad option, and 1 for any other failure.
+// The exit code is 0 after SIGTERM, 2 for a bad option or config, and 1 for any other failure.
 fn main() {
   options = cli.read<Options>("honest-time")
+  config = settings.json_file<Config>(options.config.path())
   _serving = serving.begin()
   socket = net.listen_udp(options.listen.host, options.listen.port)
   port = LocalPort.of_socket(socket) else fail SocketFailed {}
   Console.line("listening on {options.listen.line_with_port(port)}")
-  tasks.cancel_when(() => serve(socket), () => { _ = Signal.wait_for_term() })
+  with Samples = Board.new(config.clocks.size) {
+    tasks.cancel_when(
+      () => {
+        _ = tasks.all(() => serve(socket, config), () => polling.poll_clocks(config))
+      },
+      () => { _ = Signal.wait_for_term() },
+    )
+  }
 }

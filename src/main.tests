@@ -1,16 +1,141 @@
 // These tests run the real main on a simulated network and clock.
-import server/scenarios { checkpoint, send_sigterm, udp_connect_to, write_bytes }
+import sim
+import server/scenarios { checkpoint, move_clock, send_sigterm, udp_connect_to, wait, write_bytes }
+import ./simulated { TrueTime }
 
-with scenarios
+// The simulator counts whole milliseconds, and makes up the wall clock's last three digits. To the
+// server that would be drift far beyond its limit, so these tests drop those digits.
+shared type SteadyClock {}
 
-fn with_server(scenario: fn()) {
-  scenarios.run(main, settings: ["--listen", "127.0.0.1:8090"], scenario)
+SteadyClock is TrueTime {
+  fn now(self) -> Moment { Clock.now().round_down(1ms) }
+}
+
+with scenarios, TrueTime = SteadyClock {}
+
+// Three clocks that are good to 100 µs, of which one may be faulty. Each argument has more fields
+// for that clock.
+fn three_clocks(a: Str = "", b: Str = "", c: Str = "") -> Text {
+  clocks = [("a", a), ("b", b), ("c", c)].map(((name, more)) => {
+    `{"name":"` + name + `","error_us":100` + (if more.is_empty() { "" } else { ",{more}" }) + "}"
+  })
+
+  `{"max_faulty":1,"max_drift_ppm":200,"clocks":[` + clocks.join(",") + "]}"
+}
+
+fn with_server(config: Str = three_clocks(), scenario: fn()) {
+  scenarios.run(
+    main,
+    settings: ["--listen", "127.0.0.1:8090", "--config", "clocks.json"],
+    files: [("clocks.json", config)],
+    scenario,
+  )
 }
 
 // Sends one datagram, and returns the reply, which is empty if none comes.
 fn send(datagram: Str, client: Str = "client") -> Text {
   udp_connect_to(client, 8090)
   write_bytes(client, datagram, 100ms).bytes().utf8_lossy()
+}
+
+// The true time, as the server's clocks see it.
+fn true_time() -> Int { TrueTime.now().micros() }
+
+data Told { earliest: Int, latest: Int, sources: Text }
+
+// Asks for the time, and checks that the range has the true time at which it asked.
+fn ask_time(client: Str = "client") -> Told {
+  truth = true_time()
+  words = send("{client} now", client).words().map(word => copy word)
+  expect words.size == 7 and words[0] == client and words[1] == "time"
+  told = Told {
+    earliest: words[2].to_int() else panic("not a number"),
+    latest: words[3].to_int() else panic("not a number"),
+    sources: words[4..].join(" "),
+  }
+
+  expect told.earliest <= truth <= told.latest
+  told
+}
+
+fn Told.width(self) -> Int { @latest - @earliest }
+
+const silent_after_1s = `"faults":[{"effect":"silent","from_s":1,"until_s":20}]`
+
+test "a caller gets a tight range and the clocks behind it" {
+  with_server(() => {
+    told = ask_time()
+    expect told.sources == "used=a,b,c excluded= silent="
+    expect 200 <= told.width() <= 300
+    expect send("x now please") == "x invalid\n"
+  })
+}
+
+test "a clock is excluded while it's wrong, and used again once it's right" {
+  jump = `"faults":[{"effect":{"jump_us":-5000},"from_s":2,"until_s":4}]`
+  with_server(three_clocks(b: jump), () => {
+    wait(3s)
+    expect ask_time().sources == "used=a,c excluded=b silent="
+    wait(2s)
+    expect ask_time().sources == "used=a,b,c excluded= silent="
+  })
+}
+
+test "a clock that drifts away never takes the range with it" {
+  drift = `"faults":[{"effect":{"drift_ppm":50}}]`
+  with_server(three_clocks(a: `"offset_us":-100`, b: `"offset_us":100`, c: drift), () => {
+    for _ in 0..30 {
+      _ = ask_time()
+      wait(400ms)
+    }
+
+    expect ask_time().sources == "used=a,b excluded=c silent="
+  })
+}
+
+test "with no news the range widens, and then the server is unsynchronized until there is some" {
+  with_server(three_clocks(silent_after_1s, silent_after_1s, silent_after_1s), () => {
+    wait(5s)
+    expect 2200 <= ask_time().width() <= 2300
+    wait(5s)
+    expect send("x now") == "x unsynchronized silent=a,b,c\n"
+    wait(11s)
+    expect ask_time().width() < 700
+  })
+}
+
+test "clocks that all disagree leave the server unsynchronized" {
+  with_server(three_clocks(a: `"offset_us":-9000`, c: `"offset_us":9000`), () => {
+    expect send("x now") == "x unsynchronized silent=\n"
+  })
+}
+
+test "a slow clock holds up no other, and its delay doesn't make it wrong" {
+  with_server(three_clocks(c: `"delay_ms":3000`), () => {
+    expect ask_time().sources == "used=a,b excluded= silent=c"
+    wait(4s)
+    expect ask_time().sources == "used=a,b,c excluded= silent="
+  })
+}
+
+// Moving the wall clock moves the true time, and leaves the server's own clock behind.
+test "the range keeps up with the true time when the server's clock drifts at the limit" {
+  step = each(1ms, -1ms)
+  silent = "{silent_after_1s},\"offset_us\":{if step > 0s { -100 } else { 100 }}"
+  with_server(three_clocks(silent, silent, silent), () => {
+    wait(5s)
+    move_clock(step)
+    _ = ask_time()
+  })
+}
+
+test "callers who ask together, while the clocks are polled, each get their own true answer" {
+  with_server(three_clocks().replace(`"clocks"`, `"poll_ms":1,"clocks"`), () => {
+    // A range is for the moment of the answer, which is when it's asked only with no time in
+    // transit.
+    sim.set_max_delay(0s)
+    simulate(only: [], () => { _ = tasks.map_index(4, i => ask_time("client-{i}")) })
+  })
 }
 
 test "two ranges are put in order only if they don't overlap" {

@@ -15,11 +15,13 @@ fn is_name(word: Str) -> Bool {
 pub type Instant = Int where 0 <= it <= 253_402_300_799_999_999
 
 // `invalid` is a known command with the wrong arguments.
-pub type Question = order(Range, Range) | invalid
+pub type Question = now | order(Range, Range) | invalid
 
 pub data Request { id: Name, question: Question }
 
-pub type Answer = ordered(Order) | invalid
+pub data Sources { used: List<Name>, excluded: List<Name>, silent: List<Name> }
+
+pub type Answer = time(Range, Sources) | no_time(silent: List<Name>) | ordered(Order) | invalid
 
 // Returns none for a datagram that gets no reply. No reply begins with a command's name, so two
 // servers can't be tricked into answering each other forever.
@@ -30,6 +32,7 @@ pub fn parse_request(datagram: [u8]) -> Request? {
 
   arguments = words[2..]
   question = match command {
+    "now" => if arguments.is_empty() { Question.now } else { none }
     "order" => parse_order(arguments)
     else => return none
   }
@@ -52,7 +55,14 @@ fn parse_instant(word: Str) -> Instant? { Instant.of(try word.parse_digits(10)) 
 
 pub fn format_reply(id: Str, answer: Answer) -> Text {
   match answer {
+    :time(range, sources) => "{id} time {range.earliest} {range.latest} {format_sources(sources)}\n"
+    :no_time(silent) => "{id} unsynchronized silent={silent.join(",")}\n"
     :ordered(order) => "{id} {order.name}\n"
     :invalid => "{id} invalid\n"
   }
+}
+
+fn format_sources(sources: Sources) -> Text {
+  Sources { used, excluded, silent } = sources
+  "used={used.join(",")} excluded={excluded.join(",")} silent={silent.join(",")}"
 }

@@ -5,6 +5,18 @@ import tasks
 import ./protocol { Name }
 import ./range { Range }
 
+pub port TrueTime {
+  now() -> Moment
+}
+
+default TrueTime = WallClock {}
+
+shared type WallClock {}
+
+WallClock is TrueTime {
+  fn now(self) -> Moment { Clock.now() }
+}
+
 // Each of these goes up to a year.
 pub type Seconds = Int where 0 <= it <= 31_536_000
 pub type Millis = Int where 0 <= it <= 31_536_000_000
@@ -54,7 +66,7 @@ pub fn Reference.ask(self, started: MonotonicTime) -> Range? {
   there_ms = Random.below(@delay_ms + 1)
   travel(there_ms)
   jitter = Random.below(2 * @jitter_us + 1) - @jitter_us
-  report = @report(Clock.now(), Clock.monotonic() - started, jitter)
+  report = @report(TrueTime.now(), Clock.monotonic() - started, jitter)
   travel(@delay_ms - there_ms)
   report
 }
