@@ -2,8 +2,9 @@
 import ./agreement { Standing }
 import ./config { Config }
 import ./estimate { limits_hold }
+import ./passing { has_passed, is_long_enough, wait_until_passed }
 import ./protocol { Answer, Name, Question, Sources }
-import ./range { FineTime }
+import ./range { FineTime, fine }
 import ./sample { Sample, Tick }
 
 // `samples` has the latest sample of each of the config's clocks.
@@ -12,8 +13,17 @@ pub fn answer(question: Question, config: Config, samples: [Sample?], now: Tick)
 
   // While the limits hold, nothing that a caller is told is false.
   claim every truth: FineTime {
-    if limits_hold(samples, config.limits(), now, truth) { is_true(result, truth) }
+    if limits_hold(samples, config.limits(), now, truth) {
+      is_true(result, question, truth, config.max_drift_ppm)
+    }
   }
+
+  // When the server is unsynchronized, it says so to every question about the time, and only then.
+  claim (result is :no_time(_) | :unsynchronized)
+    == (question is :now | :passed(_) | :wait(_)
+      and estimate.estimate(samples, config.limits(), now).range is none)
+
+  claim if question is :order(first, second) { result == :ordered(first.order(second)) }
 
   found = estimate.estimate(samples, config.limits(), now)
   match question {
@@ -24,15 +34,22 @@ pub fn answer(question: Question, config: Config, samples: [Sample?], now: Tick)
       excluded = names_with(:excluded, found.standings, config)
       :time(range, Sources { used, excluded, silent })
     }
+    :passed(instant) => :passed(has_passed(instant, found.range else return :unsynchronized))
+    :wait(instant) => {
+      range = found.range else return :unsynchronized
+      :sleep(wait_until_passed(instant, range, config.max_drift_ppm))
+    }
     :order(first, second) => :ordered(first.order(second))
     :invalid => :invalid
   }
 }
 
-spec fn is_true(answer: Answer, truth: FineTime) -> Bool {
+spec fn is_true(answer: Answer, question: Question, truth: FineTime, drift: Int) -> Bool {
   match answer {
     :time(range, _) => range.contains(truth)
-    :no_time(_) | :ordered(_) | :invalid => true
+    :passed(true) => question is :passed(instant) and truth.picos > fine(instant).picos
+    :sleep(micros) => question is :wait(instant) and is_long_enough(micros, truth, instant, drift)
+    :passed(false) | :no_time(_) | :unsynchronized | :ordered(_) | :invalid => true
   }
 }
 

@@ -107,6 +107,9 @@ test "with no news the range widens, and then the server is unsynchronized until
 test "clocks that all disagree leave the server unsynchronized" {
   with_server(three_clocks(a: `"offset_us":-9000`, c: `"offset_us":9000`), () => {
     expect send("x now") == "x unsynchronized silent=\n"
+    expect send("x passed 0") == "x unsynchronized\n"
+    expect send("x wait 0") == "x unsynchronized\n"
+    expect send("x order 1 2 3 4") == "x before\n"
   })
 }
 
@@ -135,6 +138,28 @@ test "callers who ask together, while the clocks are polled, each get their own 
     // transit.
     sim.set_max_delay(0s)
     simulate(only: [], () => { _ = tasks.map_index(4, i => ask_time("client-{i}")) })
+  })
+}
+
+test "an instant that may be just behind the true time hasn't definitely passed" {
+  with_server(() => {
+    expect send("x passed {true_time() - 50}") == "x no\n"
+    expect send("x passed {true_time() - 200}") == "x yes\n"
+    expect send("x wait {true_time() - 200}") == "x sleep 0\n"
+  })
+}
+
+test "after the wait that it was told, a caller's instant has passed" {
+  with_server(() => {
+    instant = true_time() + 3_000_000
+    micros = send("x wait {instant}").trim().strip_prefix("x sleep ")?.to_int()
+      else panic("no wait was given")
+
+    // That's three seconds, 600 µs for the caller's drift, and the range's own uncertainty.
+    expect 3_000_700 <= micros <= 3_000_750
+    expect send("x passed {instant}") == "x no\n"
+    wait(micros * 1us)
+    expect send("x passed {instant}") == "x yes\n"
   })
 }
 

@@ -15,13 +15,20 @@ fn is_name(word: Str) -> Bool {
 pub type Instant = Int where 0 <= it <= 253_402_300_799_999_999
 
 // `invalid` is a known command with the wrong arguments.
-pub type Question = now | order(Range, Range) | invalid
+pub type Question = now | passed(Instant) | wait(Instant) | order(Range, Range) | invalid
 
 pub data Request { id: Name, question: Question }
 
 pub data Sources { used: List<Name>, excluded: List<Name>, silent: List<Name> }
 
-pub type Answer = time(Range, Sources) | no_time(silent: List<Name>) | ordered(Order) | invalid
+pub type Answer =
+  | time(Range, Sources)
+  | no_time(silent: List<Name>)
+  | passed(Bool)
+  | sleep(micros: Int)
+  | unsynchronized
+  | ordered(Order)
+  | invalid
 
 // Returns none for a datagram that gets no reply. No reply begins with a command's name, so two
 // servers can't be tricked into answering each other forever.
@@ -33,11 +40,18 @@ pub fn parse_request(datagram: [u8]) -> Request? {
   arguments = words[2..]
   question = match command {
     "now" => if arguments.is_empty() { Question.now } else { none }
+    "passed" => parse_one_instant(arguments).map(instant => Question.passed(instant))
+    "wait" => parse_one_instant(arguments).map(instant => Question.wait(instant))
     "order" => parse_order(arguments)
     else => return none
   }
 
   Request { id, question: question else :invalid }
+}
+
+fn parse_one_instant(arguments: [Str]) -> Instant? {
+  [word] = arguments else return none
+  parse_instant(word)
 }
 
 fn parse_order(arguments: [Str]) -> Question? {
@@ -57,6 +71,10 @@ pub fn format_reply(id: Str, answer: Answer) -> Text {
   match answer {
     :time(range, sources) => "{id} time {range.earliest} {range.latest} {format_sources(sources)}\n"
     :no_time(silent) => "{id} unsynchronized silent={silent.join(",")}\n"
+    :passed(true) => "{id} yes\n"
+    :passed(false) => "{id} no\n"
+    :sleep(micros) => "{id} sleep {micros}\n"
+    :unsynchronized => "{id} unsynchronized\n"
     :ordered(order) => "{id} {order.name}\n"
     :invalid => "{id} invalid\n"
   }

@@ -25,6 +25,13 @@ test "a command with the wrong arguments is invalid" {
   expect question("7 order {arguments}") == :invalid
 }
 
+test "passed and wait take exactly one instant" {
+  expect question("7 passed 5") == :passed(5)
+  expect question("7 wait 0") == :wait(0)
+  arguments = each("", "1 2", "-1", "+1", "soon", "1800000000000000000")
+  expect question("7 {each("passed", "wait")} {arguments}") == :invalid
+}
+
 test "anything else isn't a request" {
   expect question(each("", "7", "order 1 2 3 4", "7 ORDER 1 2 3 4", "é order 1 2 3 4")) is none
   expect parse_request([0xff, ' ', 'o', 'r', 'd', 'e', 'r']) is none
