@@ -9,6 +9,8 @@ import ./config { Config }
 import ./polling { Board, Samples }
 import ./protocol
 
+claim never uses Udp.reply except [handle_datagram]
+
 data Options is cli.Cli {
   listen: net.Address,  // where to receive requests
   config: cli.File,     // a JSON file with the limits and the clocks
@@ -28,15 +30,20 @@ fn next_datagram(socket: net.Socket) -> tasks.Next<Datagram> {
 }
 
 fn handle_datagram(socket: net.Socket, config: Config, datagram: Datagram) {
+  // A datagram brings its sender at most one reply, of at most three times its size.
+  claim Udp.reply.calls.size <= 1
+  claim before Udp.reply(_, to, bytes) {
+    to == datagram.sender and bytes.size <= 3 * datagram.bytes.size
+  }
+
   request = protocol.parse_request(datagram.bytes) else return
 
   // The tick is read second, so that no sample can be newer than it.
   samples = Samples.latest()
   answer = answers.answer(request.question, config, samples, polling.current_tick())
-  reply = protocol.format_reply(request.id, answer)
 
   // A reply that can't be sent is like one that the network lost: the caller asks again.
-  _ = Udp.reply(socket, datagram.sender, reply)
+  _ = Udp.reply(socket, datagram.sender, request.reply(answer))
 }
 
 // Answers requests until it's canceled.

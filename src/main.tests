@@ -46,7 +46,7 @@ data Told { earliest: Int, latest: Int, sources: Text }
 // Asks for the time, and checks that the range has the true time at which it asked.
 fn ask_time(client: Str = "client") -> Told {
   truth = true_time()
-  words = send("{client} now", client).words().map(word => copy word)
+  words = send("{client} now".pad_end(400), client).words().map(word => copy word)
   expect words.size == 7 and words[0] == client and words[1] == "time"
   told = Told {
     earliest: words[2].to_int() else panic("not a number"),
@@ -98,7 +98,7 @@ test "with no news the range widens, and then the server is unsynchronized until
     wait(5s)
     expect 2200 <= ask_time().width() <= 2300
     wait(5s)
-    expect send("x now") == "x unsynchronized silent=a,b,c\n"
+    expect send("x now".pad_end(400)) == "x unsynchronized silent=a,b,c\n"
     wait(11s)
     expect ask_time().width() < 700
   })
@@ -106,7 +106,7 @@ test "with no news the range widens, and then the server is unsynchronized until
 
 test "clocks that all disagree leave the server unsynchronized" {
   with_server(three_clocks(a: `"offset_us":-9000`, c: `"offset_us":9000`), () => {
-    expect send("x now") == "x unsynchronized silent=\n"
+    expect send("x now".pad_end(400)) == "x unsynchronized silent=\n"
     expect send("x passed 0") == "x unsynchronized\n"
     expect send("x wait 0") == "x unsynchronized\n"
     expect send("x order 1 2 3 4") == "x before\n"
@@ -170,6 +170,10 @@ test "two ranges are put in order only if they don't overlap" {
     expect send("c order 10 20 20 30") == "c overlap\n"
     expect send("d order 20 10 20 30") == "d invalid\n"
   })
+}
+
+test "a request that's too small for its reply is asked for padding" {
+  with_server(() => { expect send("x now") == "x pad 400\n" })
 }
 
 test "a datagram that isn't a request gets no reply" {

@@ -4,6 +4,12 @@ import ./range { Order, Range }
 
 pub const max_request_size = 1200
 
+// A sender's address can be forged, so a reply is at most this many times as large as its request.
+const max_amplification = 3
+
+// A request that's padded with spaces to this size has room for any reply.
+const padded_size = 400
+
 // A request's ID or a clock's name. Neither can hold a character that has a meaning in a reply.
 pub type Name = Text where is_name(it), "has to be 1 to 32 letters, digits, dashes or underscores"
 
@@ -17,7 +23,8 @@ pub type Instant = Int where 0 <= it <= 253_402_300_799_999_999
 // `invalid` is a known command with the wrong arguments.
 pub type Question = now | passed(Instant) | wait(Instant) | order(Range, Range) | invalid
 
-pub data Request { id: Name, question: Question }
+// `size` is the whole datagram's, which has at least a space and `now` after the ID.
+pub data Request { id: Name, question: Question, size: Size } where size >= id.size + 4
 
 pub data Sources { used: List<Name>, excluded: List<Name>, silent: List<Name> }
 
@@ -46,7 +53,7 @@ pub fn parse_request(datagram: [u8]) -> Request? {
     else => return none
   }
 
-  Request { id, question: question else :invalid }
+  Request { id, question: question else :invalid, size: datagram.size }
 }
 
 fn parse_one_instant(arguments: [Str]) -> Instant? {
@@ -67,7 +74,13 @@ fn parse_range(first: Str, last: Str) -> Range? {
 
 fn parse_instant(word: Str) -> Instant? { Instant.of(try word.parse_digits(10)) }
 
-pub fn format_reply(id: Str, answer: Answer) -> Text {
+// Returns the answer's line, or if the request was too small for that, one that asks for padding.
+pub fn Request.reply(self, answer: Answer) -> Text {
+  line = format_reply(@id, answer)
+  if line.size <= max_amplification * @size { line } else { "{@id} pad {padded_size}\n" }
+}
+
+fn format_reply(id: Str, answer: Answer) -> Text {
   match answer {
     :time(range, sources) => "{id} time {range.earliest} {range.latest} {format_sources(sources)}\n"
     :no_time(silent) => "{id} unsynchronized silent={silent.join(",")}\n"

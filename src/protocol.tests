@@ -1,4 +1,10 @@
+import ./config
+
 fn question(datagram: Str) -> Question? { parse_request(datagram)?.question }
+
+fn reply_to(datagram: Str, answer: Answer) -> Text {
+  (parse_request(datagram) else panic("not a request")).reply(answer)
+}
 
 test "a request may have spaces and a line ending around its words" {
   expect parse_request(" a-1  order 1 2 3 253402300799999999  \r\n") == Request {
@@ -7,6 +13,7 @@ test "a request may have spaces and a line ending around its words" {
       Range { earliest: 1, latest: 2 },
       Range { earliest: 3, latest: 253_402_300_799_999_999 },
     ),
+    size: 40,
   }
 }
 
@@ -43,5 +50,24 @@ test "an ID has at most 32 characters" {
 }
 
 test "a reply is never taken for a request" (answer: Answer) {
-  expect parse_request(format_reply("7", answer)) is none
+  expect parse_request(reply_to("7 now".pad_end(each(5, 400)), answer)) is none
+}
+
+test "a reply may be three times the size of its request, and no more" {
+  expect reply_to("7 now ", :unsynchronized) == "7 unsynchronized\n"
+  expect reply_to("7 now  ", :sleep(123_456_789_012)) == "7 sleep 123456789012\n"
+  expect reply_to("7 now  ", :sleep(1_234_567_890_123)) == "7 pad 400\n"
+}
+
+test "a padded request has room for the longest reply" {
+  name = "x".repeat(32)
+  range = Range { earliest: Int.min_value(), latest: Int.min_value() }
+  sources = Sources { used: List.filled(config.max_clocks, name), excluded: [], silent: [] }
+  expect reply_to("{name} now".pad_end(400), :time(range, sources)).starts_with("{name} time ")
+}
+
+test "the shortest of the other requests need no padding" {
+  expect reply_to("7 wait 0", :sleep(0)) == "7 sleep 0\n"
+  expect reply_to("7 wait 0", :unsynchronized) == "7 unsynchronized\n"
+  expect reply_to("7 wait", :invalid) == "7 invalid\n"
 }
