@@ -1,0 +1,93 @@
+#!/usr/bin/env python3
+"""Runs the built server on real sockets and clocks, with the largest config and many callers."""
+import json
+import os
+import random
+import socket
+import subprocess
+import time
+from concurrent.futures import ThreadPoolExecutor
+
+ADDRESS = ("127.0.0.1", int(os.environ["PORT"]))
+COMMAND = [os.environ["PROGRAM"], "--listen", "%s:%d" % ADDRESS, "--config", "clocks.json"]
+
+# The right clocks use up all of their stated error. The liars agree with each other.
+RIGHT = [f"right-{i:026}" for i in range(17)]
+LIARS = [f"wrong-{i:026}" for i in range(15)]
+CLOCKS = [
+    {"name": name, "error_us": 20, "offset_us": 20 if i % 2 else -20}
+    for i, name in enumerate(RIGHT)
+] + [{"name": name, "error_us": 1, "offset_us": 3_600_000_000} for name in LIARS]
+
+
+def write_config(max_faulty):
+    with open("clocks.json", "w") as file:
+        limits = {"max_faulty": max_faulty, "max_drift_ppm": 200}
+        json.dump({**limits, "poll_ms": 50, "max_age_ms": 60_000, "clocks": CLOCKS}, file)
+
+
+def true_time():
+    return time.time_ns() // 1000
+
+
+def ask(request):
+    """Returns the reply's words after its ID. A lost datagram is sent again."""
+    with socket.socket(socket.AF_INET, socket.SOCK_DGRAM) as client:
+        client.settimeout(1)
+        client.connect(ADDRESS)
+        for _ in range(10):
+            client.send(f"{'i' * 32} {request}".ljust(400).encode())
+            try:
+                reply = client.recv(2000)
+            except socket.timeout:
+                continue
+            assert len(reply) <= 1200 and reply.startswith(b"i" * 32), reply
+            return reply.decode().split()[1:]
+    raise AssertionError(f"no reply to {request}")
+
+
+def check_time(_):
+    before = true_time()
+    kind, earliest, latest, *sources = ask("now")
+    after = true_time()
+    assert kind == "time" and int(earliest) <= after and before <= int(latest)
+    assert sources == [f"used={','.join(RIGHT)}", f"excluded={','.join(LIARS)}", "silent="]
+    return int(latest) - int(earliest)
+
+
+def check_waiting():
+    instant = true_time() + 20_000
+    kind, micros = ask(f"wait {instant}")
+    assert kind == "sleep"
+    time.sleep(int(micros) / 1e6)
+    assert true_time() > instant
+    assert ask(f"passed {instant - 60_000_000}") == ["yes"]
+    assert ask("passed 253402300799999999") == ["no"]
+    assert int(ask("wait 253402300799999999")[1]) > 253402300799999999 - true_time()
+
+
+def send_noise():
+    rng = random.Random(1)
+    with socket.socket(socket.AF_INET, socket.SOCK_DGRAM) as stranger:
+        for size in [0, 1200, 1201, 65_507] + [rng.randrange(100) for _ in range(2000)]:
+            stranger.sendto(rng.choice([b"", b"1 wait "])[:size] + rng.randbytes(size)[7:], ADDRESS)
+
+
+write_config(max_faulty=16)
+refused = subprocess.run(COMMAND, capture_output=True, text=True, timeout=30)
+assert refused.returncode == 2 and "less than half" in refused.stderr, refused
+
+write_config(max_faulty=15)
+server = subprocess.Popen(COMMAND, stdout=subprocess.PIPE, text=True)
+try:
+    assert server.stdout.readline() == "listening on %s:%d\n" % ADDRESS
+    assert subprocess.run(COMMAND, capture_output=True, timeout=30).returncode == 1  # port in use
+    send_noise()
+    with ThreadPoolExecutor(16) as callers:
+        widths = sorted(callers.map(check_time, range(10_000)))
+    assert widths[len(widths) // 2] < 1000, widths[len(widths) // 2]
+    check_waiting()
+    server.terminate()
+    assert server.wait(timeout=10) == 0
+finally:
+    server.kill()
