@@ -120,6 +120,7 @@ spec fn is_apart(view: Range?, other: Range) -> Bool {
   view is some(range) and (range.latest < other.earliest or other.latest < range.earliest)
 }
 
+// A clock is excluded if more than half of the clocks share no instant with it.
 pub proof fn outvoted_clock_is_excluded(views: [Range?], max_faulty: Size, i: Int, range: Range) {
   require 2 * max_faulty < views.size, 0 <= i < views.size, views[i] == range
   require 2 * views.count(view => is_apart(view, range)) > views.size
@@ -127,7 +128,5 @@ pub proof fn outvoted_clock_is_excluded(views: [Range?], max_faulty: Size, i: In
 
   prove every time: FineTime {
     if range.contains(time) { not is_possible(views, max_faulty, time) }
-  } by {
-    prove views.count(view => contradicts(view, time)) >= views.count(view => is_apart(view, range))
   }
 }

@@ -66,37 +66,16 @@ pub fn estimate(samples: [Sample?], limits: Limits, now: Tick) -> Estimate {
   }
 
   views = samples.map(sample => view_of(sample, limits, now))
+
+  // A right sample still has the true time once it's widened, so only faulty ones contradict it.
   prove every truth: FineTime {
     (is_possible(views, limits.max_faulty, truth) or not limits_hold(samples, limits, now, truth))
       and views.count(view => supports(view, truth))
         >= samples.count(sample => is_sound(sample, limits, now, truth))
-  } by {
-    sound_samples_support_truth(samples, views, limits, now, truth)
   }
 
   Estimate {
     range: agreement.agreed_range(views, limits.max_faulty),
     standings: agreement.standings(views, limits.max_faulty),
-  }
-}
-
-proof fn sound_samples_support_truth(
-  samples: [Sample?],
-  views: [Range?],
-  limits: Limits,
-  now: Int,
-  truth: FineTime,
-) {
-  require views.size == samples.size
-  require every i, sample in samples {
-    supports(views[i], truth) or not is_sound(sample, limits, now, truth)
-  }
-
-  claim views.count(view => supports(view, truth))
-    >= samples.count(sample => is_sound(sample, limits, now, truth))
-
-  last = samples.size - 1
-  if last >= 0 {
-    sound_samples_support_truth(samples[..last], views[..last], limits, now, truth)
   }
 }

@@ -77,6 +77,7 @@ proof fn ends_stand_for_all(views: [Range?], max_faulty: Int, ends: [Int]) {
   } by {
     possible_is_supported(views, max_faulty, agreed, time)
     if overlap_at(views, time) is some(overlap) {
+      // Both ends of the overlap are possible, and `time` lies between them.
       more_support_is_as_good(views, time, fine(overlap.earliest))
       more_support_is_as_good(views, time, fine(overlap.latest))
     }
