@@ -20,3 +20,18 @@
    I've waited as long as I was told to.
 6. Nobody can use the server to flood someone else: a reply is at most three times the size of its
    request, and a reply is never answered.
+
+## Other rules
+
+- Each answer comes from the latest samples alone. So `earliest` can move back, and `passed` can say
+  `no` after a `yes` or after a finished wait, though the instant has passed. Remembering the highest
+  `earliest` would make one breach of the limits outlast its cause.
+- A clock that's contradicted by more than `max_faulty` others is excluded, even if those aren't a
+  majority. It's used again as soon as its sample agrees, which widening alone can bring about.
+- A clock that falls silent keeps its last sample, right or wrong, until that's too old. A sample's
+  age counts from when it was asked for.
+- Stepping the host's wall clock, or suspending the host, breaks the limit on drift. The range can
+  then be wrong until the clocks have been polled again.
+- A datagram gets no reply if it's too long, isn't UTF-8, or has a bad ID or an unknown command.
+- The server saves nothing. It exits with 0 on SIGTERM, 2 for a bad option or config, and 1 if it
+  can't listen.
