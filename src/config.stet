@@ -25,5 +25,10 @@ fn has_distinct_names(clocks: [Reference]) -> Bool {
 }
 
 pub fn Config.limits(self) -> Limits {
+  // The claims on answers read the limits through this function, so they rely on this one.
+  claim result.max_faulty == @max_faulty
+    and result.max_drift_ppm == @max_drift_ppm
+    and result.max_age_us == 1000 * @max_age_ms
+
   Limits { max_faulty: @max_faulty, max_drift_ppm: @max_drift_ppm, max_age_us: @max_age_ms * 1000 }
 }

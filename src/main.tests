@@ -23,6 +23,13 @@ fn three_clocks(a: Str = "", b: Str = "", c: Str = "") -> Text {
   `{"max_faulty":1,"max_drift_ppm":200,"clocks":[` + clocks.join(",") + "]}"
 }
 
+// Three clocks that are good to 100 µs, answer once at the start and are silent from then on.
+fn heard_once(drift_ppm: Int = 200, max_age_ms: Int = 10_000) -> Text {
+  silent = `"faults":[{"effect":"silent","from_s":1}]`
+  three_clocks(silent, silent, silent)
+    .replace(`"max_drift_ppm":200`, "\"max_drift_ppm\":{drift_ppm},\"max_age_ms\":{max_age_ms}")
+}
+
 fn with_server(config: Str = three_clocks(), scenario: fn()) {
   scenarios.run(
     main,
@@ -41,6 +48,12 @@ fn send(datagram: Str, client: Str = "client") -> Text {
 // The true time, as the server's clocks see it.
 fn true_time() -> Int { TrueTime.now().micros() }
 
+// A scene begins a little after the server has, so this counts from the clocks' first poll.
+fn wait_until_uptime(uptime: Duration) {
+  first_poll = TrueTime.now.calls[0].result else panic("no clock was polled")
+  wait(first_poll + uptime - Clock.now().round_down(1ms))
+}
+
 data Told { earliest: Int, latest: Int, sources: Text }
 
 // Asks for the time, and checks that the range has the true time at which it asked.
@@ -56,6 +69,10 @@ fn ask_time(client: Str = "client") -> Told {
 
   expect told.earliest <= truth <= told.latest
   told
+}
+
+fn ask_wait(instant: Int) -> Int {
+  send("x wait {instant}").trim().strip_prefix("x sleep ")?.to_int() else panic("no wait was given")
 }
 
 fn Told.width(self) -> Int { @latest - @earliest }
@@ -132,6 +149,56 @@ test "the range keeps up with the true time when the server's clock drifts at th
   })
 }
 
+test "the range allows for the drift that the operator states, and for no more" {
+  drift_ppm = each(0, 1000, 100_000)
+  with_server(heard_once(drift_ppm), () => {
+    wait_until_uptime(5s)
+    move_clock(each(5us, -5us) * drift_ppm)
+
+    // That's the clocks' error and five seconds of drift on each side, and some rounding.
+    expect 0 <= ask_time().width() - (200 + 10 * drift_ppm) <= 5
+  })
+}
+
+test "a wait allows for the drift that the operator states" {
+  // The range begins 100 µs and a second's drift before now, and the waiter's clock may run fast.
+  (drift_ppm, least) = each((0, 8_900_100), (100_000, 10_000_111))
+  with_server(heard_once(drift_ppm), () => {
+    wait_until_uptime(1s)
+    expect 0 <= ask_wait(true_time() + 8_900_000) - least <= 5
+  })
+}
+
+test "samples are used for as long as the operator states" {
+  max_age_ms = each(2000, 60_000)
+  with_server(heard_once(max_age_ms: max_age_ms), () => {
+    wait_until_uptime(max_age_ms * 1ms)
+    expect ask_time().sources == "used=a,b,c excluded= silent="
+    expect send("x now".pad_end(400)) == "x unsynchronized silent=a,b,c\n"
+  })
+}
+
+test "the server puts up with as many liars as the operator states, and no more" {
+  max_faulty = each(0..=2)
+  liars = each(0..=2)
+  clocks = List.filled_by(5, i => {
+    "\{\"name\":\"c{i}\",\"error_us\":100,\"offset_us\":{if i < liars { 9000 } else { 0 }}}"
+  })
+
+  config = "\{\"max_faulty\":{max_faulty},\"max_drift_ppm\":200,\"clocks\":[{clocks.join(",")}]}"
+  with_server(config, () => {
+    expect send("x passed 0") == if liars <= max_faulty { "x yes\n" } else { "x unsynchronized\n" }
+  })
+}
+
+test "the clocks are polled as often as the operator states" {
+  poll_ms = each(50, 1000, 3000)
+  with_server(three_clocks().replace(`"clocks"`, "\"poll_ms\":{poll_ms},\"clocks\""), () => {
+    wait_until_uptime(poll_ms * 10_500us)
+    expect TrueTime.now.calls.size == 3 * 11
+  })
+}
+
 test "callers who ask together, while the clocks are polled, each get their own true answer" {
   with_server(three_clocks().replace(`"clocks"`, `"poll_ms":1,"clocks"`), () => {
     // A range is for the moment of the answer, which is when it's asked only with no time in
@@ -152,8 +219,7 @@ test "an instant that may be just behind the true time hasn't definitely passed"
 test "after the wait that it was told, a caller's instant has passed" {
   with_server(() => {
     instant = true_time() + 3_000_000
-    micros = send("x wait {instant}").trim().strip_prefix("x sleep ")?.to_int()
-      else panic("no wait was given")
+    micros = ask_wait(instant)
 
     // That's three seconds, 600 µs for the caller's drift, and the range's own uncertainty.
     expect 3_000_700 <= micros <= 3_000_750
