@@ -10,6 +10,7 @@ import ./polling { Board, Samples }
 import ./protocol
 
 claim never uses Udp.reply except [handle_datagram]
+claim never uses Samples.record except [polling.poll_clock]
 
 data Options is cli.Cli {
   listen: net.Address,  // where to receive requests
