@@ -1,5 +1,5 @@
 // A sample of a reference clock, and how it widens as it ages.
-import ./range { FineTime, Range, picos_per_micro }
+import ./range { FineTime, Range, fine, picos_per_micro }
 
 // A reading of this machine's monotonic clock, rounded down to a microsecond.
 pub type Tick = Int where 0 <= it <= 1 << 53
@@ -39,12 +39,54 @@ pub spec fn Sample.is_right(self, now: Int, truth: FineTime, drift: Int) -> Bool
   }
 }
 
+// The earliest and the latest that the true time can be at `now`, if the sample is right.
+spec fn Sample.first_right(self, now: Int, drift: Int) -> FineTime {
+  FineTime { picos: fine(@range.earliest).picos + (now - @heard_at - 1) * (1_000_000 - drift) }
+}
+
+spec fn Sample.last_right(self, now: Int, drift: Int) -> FineTime {
+  FineTime { picos: fine(@range.latest).picos + (now - @asked_at + 1) * (1_000_000 + drift) }
+}
+
+// Whether `time` is in the widened sample, whose ends are rounded outward to whole microseconds.
+pub spec fn Sample.allows(self, now: Int, time: FineTime, drift: Int) -> Bool {
+  fine(@first_right(now, drift).picos.floor_div(picos_per_micro)).picos
+    <= time.picos
+    <= fine(@last_right(now, drift).picos.ceil_div(picos_per_micro)).picos
+}
+
+// A sample is widened as far as the limit on drift calls for, and no further than rounding adds.
+pub proof fn widening_is_tight(sample: Sample, now: Tick, drift: DriftPpm) {
+  require sample.heard_at <= now
+  claim sample.is_right(now, sample.first_right(now, drift), drift)
+  claim sample.is_right(now, sample.last_right(now, drift), drift)
+
+  Sample { range, asked_at, heard_at } = sample
+  right_if_read_at(sample, heard_at, range.earliest, now, sample.first_right(now, drift), drift)
+  right_if_read_at(sample, asked_at, range.latest, now, sample.last_right(now, drift), drift)
+}
+
+proof fn right_if_read_at(
+  sample: Sample,
+  read_at: Tick,
+  then: Int,
+  now: Int,
+  truth: FineTime,
+  drift: Int,
+) {
+  require sample.asked_at <= read_at <= sample.heard_at, sample.range.contains(fine(then))
+  require is_within_drift(now - read_at, truth.picos - fine(then).picos, drift)
+  claim sample.is_right(now, truth, drift)
+}
+
 // Returns what the sample says about the time at `now`.
 pub fn Sample.range_at(self, now: Tick, drift: DriftPpm) -> Range {
   require @heard_at <= now
   claim every truth: FineTime {
     if @is_right(now, truth, drift) { result.contains(truth) }
   }
+
+  claim every time: FineTime { result.contains(time) == @allows(now, time, drift) }
 
   Range {
     earliest: @range.earliest + least_elapsed(now - @heard_at, drift),
