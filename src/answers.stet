@@ -1,7 +1,7 @@
 // Decides what each question is answered with.
 import ./agreement { Standing }
 import ./config { Config }
-import ./estimate { limits_hold }
+import ./estimate { Limits, could_be, has_enough_agreement, is_narrowest, limits_hold }
 import ./passing { has_passed, is_long_enough, wait_until_passed }
 import ./protocol { Answer, Name, Question, Sources }
 import ./range { FineTime, fine }
@@ -11,19 +11,30 @@ import ./sample { Sample, Tick }
 pub fn answer(question: Question, config: Config, samples: [Sample?], now: Tick) -> Answer {
   require samples.size == config.clocks.size
 
+  spec limits = config.limits()
+
   // While the limits hold, nothing that a caller is told is false.
   claim every truth: FineTime {
-    if limits_hold(samples, config.limits(), now, truth) {
+    if limits_hold(samples, limits, now, truth) {
       is_true(result, question, truth, config.max_drift_ppm)
     }
   }
 
   // When the server is unsynchronized, it says so to every question about the time, and only then.
   claim (result is :no_time(_) | :unsynchronized)
-    == (question is :now | :passed(_) | :wait(_)
-      and estimate.estimate(samples, config.limits(), now).range is none)
+    == (question is :now | :passed(_) | :wait(_) and not has_enough_agreement(samples, limits, now))
 
-  claim if question is :order(first, second) { result == :ordered(first.order(second)) }
+  // Each question gets its own kind of answer, which says as much as the samples allow.
+  claim match question {
+    :now => result is :no_time(_)
+      or (result is :time(range, _) and is_narrowest(range, samples, limits, now))
+    :passed(instant) =>
+      result is :unsynchronized or result == :passed(is_surely_past(instant, samples, limits, now))
+    :wait(instant) => result is :unsynchronized
+      or (result is :sleep(micros) and is_shortest_wait(micros, instant, samples, limits, now))
+    :order(first, second) => result == :ordered(first.order(second))
+    :invalid => result is :invalid
+  }
 
   found = estimate.estimate(samples, config.limits(), now)
   match question {
@@ -51,6 +62,38 @@ spec fn is_true(answer: Answer, question: Question, truth: FineTime, drift: Int)
     :sleep(micros) => question is :wait(instant) and is_long_enough(micros, truth, instant, drift)
     :passed(false) | :no_time(_) | :unsynchronized | :ordered(_) | :invalid => true
   }
+}
+
+spec fn is_surely_past(instant: Int, samples: [Sample?], limits: Limits, now: Int) -> Bool {
+  every time: FineTime {
+    if could_be(samples, limits, now, time) { time.picos > fine(instant).picos }
+  }
+}
+
+spec fn is_safe_wait(
+  wait: Int,
+  instant: Int,
+  samples: [Sample?],
+  limits: Limits,
+  now: Int,
+) -> Bool {
+  every time: FineTime {
+    if could_be(samples, limits, now, time) {
+      is_long_enough(wait, time, instant, limits.max_drift_ppm)
+    }
+  }
+}
+
+spec fn is_shortest_wait(
+  wait: Int,
+  instant: Int,
+  samples: [Sample?],
+  limits: Limits,
+  now: Int,
+) -> Bool {
+  wait >= 0
+    and is_safe_wait(wait, instant, samples, limits, now)
+    and every shorter in 0..wait { not is_safe_wait(shorter, instant, samples, limits, now) }
 }
 
 fn names_with(wanted: Standing, standings: [Standing], config: Config) -> List<Name> {

@@ -33,10 +33,25 @@ pub fn wait_until_passed(instant: Int, now: Range, drift: DriftPpm) -> Int {
 
   // With a microsecond less, the fastest clock could stop before the instant was over.
   claim result == 0 or (result - 2) * (1_000_000 - drift) <= (instant - now.earliest) * 1_000_000
+  claim every wait in 0..result {
+    not is_long_enough(wait, fine(now.earliest), instant, drift)
+  } by {
+    too_short(wait, fine(now.earliest), instant, drift)
+  }
 
   if has_passed(instant, now) { return 0 }
   picos = i128(instant - now.earliest) * picos_per_micro
 
   // One tick goes beyond the instant, and the other makes up for the waiter's rounded readings.
   Int(picos / (picos_per_micro - drift)) + 2
+}
+
+proof fn too_short(wait: Int, start: FineTime, instant: Int, drift: DriftPpm) {
+  spec soonest = FineTime { picos: start.picos + max(wait - 1, 0) * (1_000_000 - drift) }
+
+  require wait >= 0, soonest.picos <= fine(instant).picos
+
+  claim not is_long_enough(wait, start, instant, drift)
+
+  prove is_within_drift(wait, soonest.picos - start.picos, drift)
 }
