@@ -1,7 +1,10 @@
 // Decides what each question is answered with.
 import ./agreement { Standing }
 import ./config { Config }
-import ./estimate { Limits, could_be, has_enough_agreement, is_narrowest, limits_hold }
+import ./estimate {
+  Limits, could_be, has_enough_agreement, is_narrowest, is_outvoted, is_sound, limits_hold,
+  standing_of,
+}
 import ./passing { has_passed, is_long_enough, wait_until_passed }
 import ./protocol { Answer, Name, Question, Sources }
 import ./range { FineTime, fine }
@@ -34,6 +37,37 @@ pub fn answer(question: Question, config: Config, samples: [Sample?], now: Tick)
       or (result is :sleep(micros) and is_shortest_wait(micros, instant, samples, limits, now))
     :order(first, second) => result == :ordered(first.order(second))
     :invalid => result is :invalid
+  }
+
+  // Each list has the names of just the clocks with that standing, in the config's order.
+  claim if result is :time(_, sources) {
+    sources.used == clocks_that_are(:used, config, samples, limits, now)
+      and sources.excluded == clocks_that_are(:excluded, config, samples, limits, now)
+      and sources.silent == clocks_that_are(:silent, config, samples, limits, now)
+  }
+
+  claim if result is :no_time(silent) {
+    silent == clocks_that_are(:silent, config, samples, limits, now)
+  }
+
+  // A clock that the majority contradicts is named as excluded, and not as used.
+  claim if result is :time(_, sources) {
+    every i, clock in config.clocks {
+      if is_outvoted(samples[i], samples, limits, now) {
+        sources.excluded.has(clock.name) and not sources.used.has(clock.name)
+      }
+    }
+  }
+
+  // While the limits hold, a right clock is named as used, and is never blamed.
+  claim if result is :time(_, sources) {
+    every truth: FineTime {
+      every i, clock in config.clocks {
+        if limits_hold(samples, limits, now, truth) and is_sound(samples[i], limits, now, truth) {
+          sources.used.has(clock.name) and not sources.excluded.has(clock.name)
+        }
+      }
+    }
   }
 
   found = estimate.estimate(samples, config.limits(), now)
@@ -96,7 +130,25 @@ spec fn is_shortest_wait(
     and every shorter in 0..wait { not is_safe_wait(shorter, instant, samples, limits, now) }
 }
 
+spec fn clocks_that_are(
+  wanted: Standing,
+  config: Config,
+  samples: [Sample?],
+  limits: Limits,
+  now: Int,
+) -> [Name] {
+  range_list(0, min(samples.size, config.clocks.size))
+    .filter(i => standing_of(samples[i], samples, limits, now) == wanted)
+    .map(i => config.clocks[i].name)
+}
+
 fn names_with(wanted: Standing, standings: [Standing], config: Config) -> List<Name> {
+  require standings.size == config.clocks.size
+  claim result == range_list(0, standings.size)
+    .filter(i => standings[i] == wanted)
+    .map(i => config.clocks[i].name)
+  claim every i, clock in config.clocks { result.has(clock.name) == (standings[i] == wanted) }
+
   var names = List<Name>()
   for i, clock in config.clocks {
     if standings[i] == wanted { names.push(clock.name) }
