@@ -1,5 +1,6 @@
 // The wire format. A request is one datagram of words, `ID COMMAND ARGUMENTS`, and its reply is one
 // line that begins with the same ID.
+import ./grammar
 import ./range { Order, Range }
 
 pub const max_request_size = 1200
@@ -40,6 +41,13 @@ pub type Answer =
 // Returns none for a datagram that gets no reply. No reply begins with a command's name, so two
 // servers can't be tricked into answering each other forever.
 pub fn parse_request(datagram: [u8]) -> Request? {
+  claim (result is not none) == grammar.is_request(datagram)
+  claim if result is some(request) {
+    request.id.bytes == datagram.word_list()[0]
+      and grammar.asks(datagram, request.question)
+      and request.size == datagram.size
+  }
+
   words = (try datagram.utf8()).words().list()
   [id, command, ..] = words[..] else return none
   if not is_name(id) { return none }
@@ -72,7 +80,12 @@ fn parse_range(first: Str, last: Str) -> Range? {
   if earliest <= latest { Range { earliest, latest } } else { none }
 }
 
-fn parse_instant(word: Str) -> Instant? { Instant.of(try word.parse_digits(10)) }
+fn parse_instant(word: Str) -> Instant? {
+  claim (result is not none) == grammar.is_instant(word)
+  claim if result is some(instant) { instant == grammar.number(word) }
+
+  Instant.of(try word.parse_digits(10))
+}
 
 // Returns the answer's line, or if the request was too small for that, one that asks for padding.
 pub fn Request.reply(self, answer: Answer) -> Text {

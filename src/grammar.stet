@@ -1,0 +1,54 @@
+// The protocol as README.md gives it, for claims to check the parser and the replies against. It
+// shares no function or constant with them, so that one slip can't change both.
+import ./protocol { Question }
+
+pub spec fn is_id(word: [u8]) -> Bool {
+  1 <= word.size <= 32 and every c in word { c is 'a'..='z' | 'A'..='Z' | '0'..='9' | '-' | '_' }
+}
+
+spec fn is_command(word: [u8]) -> Bool {
+  word == "now" or word == "passed" or word == "wait" or word == "order"
+}
+
+pub spec fn is_request(datagram: [u8]) -> Bool {
+  words = datagram.word_list()
+  is_utf8(datagram) and words.size >= 2 and is_id(words[0]) and is_command(words[1])
+}
+
+pub spec fn is_instant(word: [u8]) -> Bool {
+  word.size > 0
+    and (every c in word { '0' <= c <= '9' })
+    and number(word) < 253_402_300_800 * 1_000_000
+}
+
+pub spec fn number(word: [u8]) -> Int { value_of_digits(word, 10) }
+
+pub spec fn is_range(first: [u8], last: [u8]) -> Bool {
+  is_instant(first) and is_instant(last) and number(first) <= number(last)
+}
+
+spec fn has_right_arguments(words: [[u8]]) -> Bool {
+  match words {
+    [_, command] => command == "now"
+    [_, command, instant] => (command == "passed" or command == "wait") and is_instant(instant)
+    [_, command, a, b, c, d] => command == "order" and is_range(a, b) and is_range(c, d)
+    else => false
+  }
+}
+
+// Whether `question` is the one that the datagram asks.
+pub spec fn asks(datagram: [u8], question: Question) -> Bool {
+  words = datagram.word_list()
+  if not has_right_arguments(words) { return question is :invalid }
+  match question {
+    :now => words[1] == "now"
+    :passed(instant) => words[1] == "passed" and instant == number(words[2])
+    :wait(instant) => words[1] == "wait" and instant == number(words[2])
+    :order(first, second) => words[1] == "order"
+      and first.earliest == number(words[2])
+      and first.latest == number(words[3])
+      and second.earliest == number(words[4])
+      and second.latest == number(words[5])
+    :invalid => false
+  }
+}
