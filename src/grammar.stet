@@ -1,6 +1,6 @@
 // The protocol as README.md gives it, for claims to check the parser and the replies against. It
 // shares no function or constant with them, so that one slip can't change both.
-import ./protocol { Question }
+import ./protocol { Answer, Name, Question }
 
 pub spec fn is_id(word: [u8]) -> Bool {
   1 <= word.size <= 32 and every c in word { c is 'a'..='z' | 'A'..='Z' | '0'..='9' | '-' | '_' }
@@ -51,4 +51,37 @@ pub spec fn asks(datagram: [u8], question: Question) -> Bool {
       and second.latest == number(words[5])
     :invalid => false
   }
+}
+
+spec fn listed(names: [Name]) -> [u8] { names.map(name => name.bytes).join(",") }
+
+// What follows the ID in a reply.
+spec fn words_for(answer: Answer) -> [u8] {
+  match answer {
+    :time(range, sources) => "time "
+      + signed_decimal(range.earliest)
+      + " "
+      + signed_decimal(range.latest)
+      + " used="
+      + listed(sources.used)
+      + " excluded="
+      + listed(sources.excluded)
+      + " silent="
+      + listed(sources.silent)
+    :no_time(silent) => "unsynchronized silent=" + listed(silent)
+    :unsynchronized => "unsynchronized"
+    :passed(has_passed) => if has_passed { "yes" } else { "no" }
+    :sleep(micros) => "sleep " + signed_decimal(micros)
+    :ordered(:before) => "before"
+    :ordered(:after) => "after"
+    :ordered(:overlap) => "overlap"
+    :invalid => "invalid"
+  }
+}
+
+pub spec fn line_for(id: [u8], answer: Answer) -> [u8] { id + " " + words_for(answer) + "\n" }
+
+// The reply to a request of `size` bytes.
+pub spec fn reply_for(id: [u8], size: Int, answer: Answer) -> [u8] {
+  if line_for(id, answer).size <= 3 * size { line_for(id, answer) } else { id + " pad 400\n" }
 }

@@ -6,6 +6,7 @@ import settings
 import tasks
 import ./answers
 import ./config { Config }
+import ./grammar
 import ./polling { Board, Samples }
 import ./protocol
 
@@ -36,6 +37,28 @@ fn handle_datagram(socket: net.Socket, config: Config, datagram: Datagram) {
   claim before Udp.reply(_, to, bytes) {
     to == datagram.sender and bytes.size <= 3 * datagram.bytes.size
   }
+
+  // Every request gets a reply, and nothing else does.
+  claim (Udp.reply.calls.size == 1) == grammar.is_request(datagram.bytes)
+
+  // The bytes that are sent carry the request's own ID, and the answer to its own question.
+  claim before Udp.reply(_, _, bytes) {
+    any answers.answer(question, _, _, _) returned answer {
+      grammar.asks(datagram.bytes, question)
+        and bytes == grammar.reply_for(datagram.bytes.word_list()[0], datagram.bytes.size, answer)
+    }
+  }
+
+  // That answer comes from the server's config, and from samples and a tick that were just read.
+  claim before answers.answer(_, stated, samples, now) {
+    stated == config
+      and last Samples.latest returned latest
+      and latest == samples
+      and last polling.current_tick returned tick
+      and tick == now
+  }
+
+  claim before polling.current_tick() { Samples.latest returned _ }
 
   request = protocol.parse_request(datagram.bytes) else return
 

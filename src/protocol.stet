@@ -89,11 +89,15 @@ fn parse_instant(word: Str) -> Instant? {
 
 // Returns the answer's line, or if the request was too small for that, one that asks for padding.
 pub fn Request.reply(self, answer: Answer) -> Text {
+  claim result.bytes == grammar.reply_for(@id, @size, answer)
+
   line = format_reply(@id, answer)
   if line.size <= max_amplification * @size { line } else { "{@id} pad {padded_size}\n" }
 }
 
 fn format_reply(id: Str, answer: Answer) -> Text {
+  claim result.bytes == grammar.line_for(id, answer)
+
   match answer {
     :time(range, sources) => "{id} time {range.earliest} {range.latest} {format_sources(sources)}\n"
     :no_time(silent) => "{id} unsynchronized silent={silent.join(",")}\n"
