@@ -13,6 +13,14 @@ import ./protocol
 claim never uses Udp.reply except [handle_datagram]
 claim never uses Samples.record except [polling.poll_clock]
 
+// Requests are answered, and clocks are polled, by the config that was read from the file.
+claim before handle_datagram(_, config, _) { is_from_file(config) }
+claim before polling.poll_clock(config, _, _) { is_from_file(config) }
+
+spec fn is_from_file(config: Config) -> Bool {
+  any settings.json_file<Config>(_, _) returned stated { stated == config }
+}
+
 data Options is cli.Cli {
   listen: net.Address,  // where to receive requests
   config: cli.File,     // a JSON file with the limits and the clocks
@@ -23,6 +31,12 @@ data Datagram { sender: net.Peer, bytes: List<u8> }
 data SocketFailed {}
 
 fn next_datagram(socket: net.Socket) -> tasks.Next<Datagram> {
+  claim if result is :ok(datagram) {
+    any Udp.receive(_, bytes, _) returned :ok(_, sender) {
+      datagram.sender == sender and datagram.bytes == bytes
+    }
+  }
+
   var bytes = List<u8>()
   match Udp.receive(socket, edit bytes, protocol.max_request_size) {
     :ok(_, sender) => :ok(Datagram { sender, bytes })
