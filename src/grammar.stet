@@ -1,5 +1,7 @@
 // The protocol as README.md gives it, for claims to check the parser and the replies against. It
 // shares no function or constant with them, so that one slip can't change both.
+part proofs/grammar
+
 import ./protocol { Answer, Name, Question }
 
 pub spec fn is_id(word: [u8]) -> Bool {
@@ -84,4 +86,13 @@ pub spec fn line_for(id: [u8], answer: Answer) -> [u8] { id + " " + words_for(an
 // The reply to a request of `size` bytes.
 pub spec fn reply_for(id: [u8], size: Int, answer: Answer) -> [u8] {
   if line_for(id, answer).size <= 3 * size { line_for(id, answer) } else { id + " pad 400\n" }
+}
+
+// No reply is a request, so two servers can't be tricked into answering each other forever.
+pub proof fn reply_is_no_request(id: [u8], size: Int, answer: Answer) {
+  require is_id(id)
+  claim not is_request(reply_for(id, size, answer))
+
+  second_word_begins_rest(id, words_for(answer) + "\n")
+  second_word_begins_rest(id, "pad 400\n")
 }

@@ -52,8 +52,9 @@ fn handle_datagram(socket: net.Socket, config: Config, datagram: Datagram) {
     to == datagram.sender and bytes.size <= 3 * datagram.bytes.size
   }
 
-  // Every request gets a reply, and nothing else does.
+  // Every request gets a reply, and nothing else does. No reply is a request, so none is answered.
   claim (Udp.reply.calls.size == 1) == grammar.is_request(datagram.bytes)
+  claim before Udp.reply(_, _, bytes) { not grammar.is_request(bytes) }
 
   // The bytes that are sent carry the request's own ID, and the answer to its own question.
   claim before Udp.reply(_, _, bytes) {
@@ -79,6 +80,8 @@ fn handle_datagram(socket: net.Socket, config: Config, datagram: Datagram) {
   // The tick is read second, so that no sample can be newer than it.
   samples = Samples.latest()
   answer = answers.answer(request.question, config, samples, polling.current_tick())
+
+  proof grammar.reply_is_no_request(request.id, request.size, answer)
 
   // A reply that can't be sent is like one that the network lost: the caller asks again.
   _ = Udp.reply(socket, datagram.sender, request.reply(answer))
