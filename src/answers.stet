@@ -5,6 +5,7 @@ import ./estimate {
   Limits, could_be, has_enough_agreement, is_narrowest, is_outvoted, is_sound, limits_hold,
   standing_of,
 }
+import ./grammar
 import ./passing { has_passed, is_long_enough, wait_until_passed }
 import ./protocol { Answer, Name, Question, Sources }
 import ./range { FineTime, fine }
@@ -50,6 +51,9 @@ pub fn answer(question: Question, config: Config, samples: [Sample?], now: Tick)
     silent == clocks_that_are(:silent, config, samples, limits, now)
   }
 
+  // This is what lets a reply fit its padding.
+  claim grammar.name_count(result) <= config.clocks.size
+
   // A clock that the majority contradicts is named as excluded, and not as used.
   claim if result is :time(_, sources) {
     every i, clock in config.clocks {
@@ -71,6 +75,7 @@ pub fn answer(question: Question, config: Config, samples: [Sample?], now: Tick)
   }
 
   found = estimate.estimate(samples, config.limits(), now)
+  proof each_has_one_standing(found.standings)
   match question {
     :now => {
       silent = names_with(:silent, found.standings, config)
@@ -149,10 +154,19 @@ fn names_with(wanted: Standing, standings: [Standing], config: Config) -> List<N
     .map(i => config.clocks[i].name)
   claim every i, clock in config.clocks { result.has(clock.name) == (standings[i] == wanted) }
 
+  claim result.size == standings.count(standing => standing == wanted)
+
   var names = List<Name>()
   for i, clock in config.clocks {
     if standings[i] == wanted { names.push(clock.name) }
   }
 
   names
+}
+
+proof fn each_has_one_standing(standings: [Standing]) {
+  claim standings.size
+    == standings.count(standing => standing == :used)
+      + standings.count(standing => standing == :excluded)
+      + standings.count(standing => standing == :silent)
 }

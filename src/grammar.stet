@@ -96,3 +96,25 @@ pub proof fn reply_is_no_request(id: [u8], size: Int, answer: Answer) {
   second_word_begins_rest(id, words_for(answer) + "\n")
   second_word_begins_rest(id, "pad 400\n")
 }
+
+pub spec fn name_count(answer: Answer) -> Int {
+  match answer {
+    :time(_, sources) => sources.used.size + sources.excluded.size + sources.silent.size
+    :no_time(silent) => silent.size
+    :unsynchronized | :passed(_) | :sleep(_) | :ordered(_) | :invalid => 0
+  }
+}
+
+// A request of 400 bytes has room for any answer that names at most 32 clocks.
+pub proof fn padding_is_enough(id: [u8], answer: Answer) {
+  require is_id(id), name_count(answer) <= 32
+  claim line_for(id, answer).size <= 3 * 400
+
+  if answer is :time(_, sources) {
+    list_is_short(sources.used)
+    list_is_short(sources.excluded)
+    list_is_short(sources.silent)
+  }
+
+  if answer is :no_time(silent) { list_is_short(silent) }
+}

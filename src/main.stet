@@ -64,6 +64,13 @@ fn handle_datagram(socket: net.Socket, config: Config, datagram: Datagram) {
     }
   }
 
+  // A request that's padded to 400 bytes always gets the answer itself.
+  claim before Udp.reply(_, _, bytes) {
+    datagram.bytes.size < 400 or any answers.answer(_, _, _, _) returned answer {
+      bytes == grammar.line_for(datagram.bytes.word_list()[0], answer)
+    }
+  }
+
   // That answer comes from the server's config, and from samples and a tick that were just read.
   claim before answers.answer(_, stated, samples, now) {
     stated == config
@@ -82,6 +89,7 @@ fn handle_datagram(socket: net.Socket, config: Config, datagram: Datagram) {
   answer = answers.answer(request.question, config, samples, polling.current_tick())
 
   proof grammar.reply_is_no_request(request.id, request.size, answer)
+  proof grammar.padding_is_enough(request.id, answer)
 
   // A reply that can't be sent is like one that the network lost: the caller asks again.
   _ = Udp.reply(socket, datagram.sender, request.reply(answer))

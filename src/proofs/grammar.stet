@@ -16,3 +16,9 @@ proof fn second_word_begins_rest(id: [u8], rest: [u8]) {
   prove tail.word_start(0) == 1
   prove words[1] == tail[1..tail.word_end(2)]
 }
+
+proof fn list_is_short(names: [Name]) {
+  claim listed(names).size <= 33 * names.size
+
+  if names.size > 0 { list_is_short(names[..names.size - 1]) }
+}
