@@ -28,6 +28,14 @@ pub fn answer(question: Question, config: Config, samples: [Sample?], now: Tick)
   claim (result is :no_time(_) | :unsynchronized)
     == (question is :now | :passed(_) | :wait(_) and not has_enough_agreement(samples, limits, now))
 
+  // It's synchronized whenever the limits hold and most of the clocks are right.
+  claim every truth: FineTime {
+    if limits_hold(samples, limits, now, truth)
+        and 2 * samples.count(sample => is_sound(sample, limits, now, truth)) > samples.size {
+      result is not :no_time(_) | :unsynchronized
+    }
+  }
+
   // Each question gets its own kind of answer, which says as much as the samples allow.
   claim match question {
     :now => result is :no_time(_)
