@@ -38,3 +38,11 @@ test "a bad list of clocks is refused with the reason" {
   )
   expect refusal(`"max_faulty":0,"max_drift_ppm":0`, clocks).contains(reason)
 }
+
+test "the drift may be up to a tenth, and there may be up to 32 clocks" {
+  expect refusal(`"max_faulty":1,"max_drift_ppm":100000`) == ""
+  expect refusal(`"max_faulty":1,"max_drift_ppm":` + each("100001", "-1")).contains("max_drift_ppm")
+  clocks = List.filled_by(33, i => "\{\"name\":\"c{i}\",\"error_us\":1}")
+  expect refusal(`"max_faulty":15,"max_drift_ppm":0`, clocks[..32].join(",")) == ""
+  expect refusal(`"max_faulty":15,"max_drift_ppm":0`, clocks.join(",")).contains("1 to 32 clocks")
+}

@@ -1,7 +1,8 @@
 // These tests run the real main on a simulated network and clock.
+import json
 import sim
 import server/scenarios { checkpoint, move_clock, send_sigterm, udp_connect_to, wait, write_bytes }
-import ./simulated { TrueTime }
+import ./simulated { Fault, Reference, TrueTime }
 
 // The simulator counts whole milliseconds, and makes up the wall clock's last three digits. To the
 // server that would be drift far beyond its limit, so these tests drop those digits.
@@ -196,6 +197,44 @@ test "the clocks are polled as often as the operator states" {
   with_server(three_clocks().replace(`"clocks"`, "\"poll_ms\":{poll_ms},\"clocks\""), () => {
     wait_until_uptime(poll_ms * 10_500us)
     expect TrueTime.now.calls.size == 3 * 11
+  })
+}
+
+type Stray = Int where -100 <= it <= 100
+type Delay = Int where 0 <= it <= 400
+type Lie = Int where -2000 <= it <= 2000
+type Pauses = List<Delay> where 1 <= it.size <= 8
+
+// Five clocks that say they're good to 100 µs. The first two may lie, and the rest use all of that.
+fn five_clocks(strays: [Stray; 5], delays: [Delay; 5], lies: [(Lie, Lie); 2]) -> List<Reference> {
+  List.filled_by(5, i => Reference {
+    name: "c{i}",
+    error_us: 100,
+    offset_us: strays[i],
+    jitter_us: 100 - strays[i].abs(),
+    delay_ms: delays[i],
+    faults: if lies.get(i) is some((jump, rate)) {
+      [Fault { effect: :jump_us(jump) }, Fault { effect: :drift_ppm(rate), from_s: 1 }]
+    } else {
+      []
+    },
+  })
+}
+
+test "with slow, noisy clocks and two liars in five, the range has the true time" (
+  strays: [Stray; 5],
+  delays: [Delay; 5],
+  lies: [(Lie, Lie); 2],
+  pauses: Pauses,
+) {
+  clocks = five_clocks(strays, delays, lies)
+  config = Config { max_faulty: 2, max_drift_ppm: 200, poll_ms: 300, clocks }
+  with_server(json.encode(config), () => {
+    wait(500ms)
+    for pause in pauses {
+      wait(pause * 1ms)
+      expect ask_time().sources.contains("c2,c3,c4 excluded=")
+    }
   })
 }
 

@@ -39,3 +39,22 @@ test "a slow, noisy clock is right about some moment of its delay" {
 
   expect errors.size > 10
 }
+
+// The true time stands still here, so that only the jitter moves a reading.
+shared type StoppedClock {}
+
+StoppedClock is TrueTime {
+  fn now(self) -> Moment { Moment.epoch() }
+}
+
+test "jitter goes as far as it's told to on each side, and no further"
+    with TrueTime = StoppedClock {} {
+  clock = Reference { ..plain, jitter_us: 2 }
+  var errors = Set<Int>()
+  for _ in 0..200 {
+    range = clock.ask(Clock.monotonic()) else panic("the clock has no faults")
+    errors.add(range.earliest + clock.error_us)
+  }
+
+  expect errors == Set.of([-2, -1, 0, 1, 2])
+}

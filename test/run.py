@@ -20,9 +20,9 @@ CLOCKS = [
 ] + [{"name": name, "error_us": 1, "offset_us": 3_600_000_000} for name in LIARS]
 
 
-def write_config(max_faulty):
+def write_config(max_faulty, **more):
     with open("clocks.json", "w") as file:
-        limits = {"max_faulty": max_faulty, "max_drift_ppm": 200}
+        limits = {"max_faulty": max_faulty, "max_drift_ppm": 200, **more}
         json.dump({**limits, "poll_ms": 50, "max_age_ms": 60_000, "clocks": CLOCKS}, file)
 
 
@@ -76,6 +76,11 @@ def send_noise():
 write_config(max_faulty=16)
 refused = subprocess.run(COMMAND, capture_output=True, text=True, timeout=30)
 assert refused.returncode == 2 and "less than half" in refused.stderr, refused
+
+# A misspelled limit mustn't quietly leave the default in force.
+write_config(max_faulty=15, pol_ms=10)
+refused = subprocess.run(COMMAND, capture_output=True, text=True, timeout=30)
+assert refused.returncode == 2 and "pol_ms" in refused.stderr, refused
 
 write_config(max_faulty=15)
 server = subprocess.Popen(COMMAND, stdout=subprocess.PIPE, text=True)
