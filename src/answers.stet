@@ -161,7 +161,6 @@ fn names_with(wanted: Standing, standings: [Standing], config: Config) -> List<N
     .filter(i => standings[i] == wanted)
     .map(i => config.clocks[i].name)
   claim every i, clock in config.clocks { result.has(clock.name) == (standings[i] == wanted) }
-
   claim result.size == standings.count(standing => standing == wanted)
 
   var names = List<Name>()

@@ -110,6 +110,7 @@ pub proof fn padding_is_enough(id: [u8], answer: Answer) {
   require is_id(id), name_count(answer) <= 32
   claim line_for(id, answer).size <= 3 * 400
 
+  // The names take at most 32 * 33 bytes, which leaves 144 for the ID, the range and the labels.
   if answer is :time(_, sources) {
     list_is_short(sources.used)
     list_is_short(sources.excluded)

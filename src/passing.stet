@@ -34,20 +34,6 @@ pub proof fn late_start_is_safe(
 ) {
   require is_long_enough(wait, told, instant, drift), start.picos >= told.picos
   claim is_long_enough(wait, start, instant, drift)
-
-  prove every end: FineTime {
-    if end.picos >= start.picos and is_within_drift(wait, end.picos - start.picos, drift) {
-      end.picos > fine(instant).picos
-    }
-  } by {
-    ends_after(wait, told, FineTime { picos: end.picos - start.picos + told.picos }, instant, drift)
-  }
-}
-
-proof fn ends_after(wait: Int, start: FineTime, end: FineTime, instant: Int, drift: Int) {
-  require is_long_enough(wait, start, instant, drift)
-  require end.picos >= start.picos, is_within_drift(wait, end.picos - start.picos, drift)
-  claim end.picos > fine(instant).picos
 }
 
 // Returns how many microseconds to wait, allowing for the waiter's clock to run fast by `drift`.

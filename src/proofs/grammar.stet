@@ -6,15 +6,6 @@ proof fn second_word_begins_rest(id: [u8], rest: [u8]) {
 
   spec words = (id + " " + rest).word_list()
   claim words.size >= 2 and words[1].is_prefix_of(rest)
-
-  spec line = id + " " + rest
-  prove line.word_start(0) == 0
-  prove line[id.size] == ' '
-  prove line.word_end(1) == id.size
-  spec tail = line[id.size..]
-  prove tail == " " + rest
-  prove tail.word_start(0) == 1
-  prove words[1] == tail[1..tail.word_end(2)]
 }
 
 proof fn list_is_short(names: [Name]) {
