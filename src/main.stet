@@ -10,7 +10,10 @@ import ./grammar
 import ./polling { Board, Samples }
 import ./protocol
 
+// The claims on `handle_datagram` see every datagram that's sent, as there's no other way to send.
+claim never uses Udp except [Udp.listen, Udp.receive, Udp.reply]
 claim never uses Udp.reply except [handle_datagram]
+
 claim never uses Samples.record except [polling.poll_clock]
 
 // Requests are answered, and clocks are polled, by the config that was read from the file.
