@@ -71,27 +71,46 @@ after the server starts (by default, always), and its `effect` is `"silent"`, `{
 "The limits hold" means that at most `max_faulty` of the samples in use were wrong when they were
 read, or have been spoiled since by drift beyond `max_drift_ppm`.
 
-**Proved,** from the stored samples to the answer:
+**Proved while the limits hold,** from the stored samples to the answer:
 
-- While the limits hold, the range contains the true time, and an instant that's said to have
-  passed has. So has one that you waited for as long as you were told, on a clock within the limit.
-- While the limits hold, a right clock with a fresh sample counts as used, and if most clocks are
-  like that, the server is synchronized.
-- Two ranges are put in order exactly when they share no instant.
+- The range contains the true time, and an instant that's said to have passed has. So has one that
+  you waited for as long as you were told, on a clock within the limit, however late you began.
+- A right clock with a fresh sample is named as used, and never as excluded. If most clocks are like
+  that, the server is synchronized.
 
-**Proved,** of the vote among the widened samples:
+**Proved whether they hold or not,** over the same stretch:
 
-- There's a range exactly when a majority support an instant that at most `max_faulty` contradict.
-  It's the narrowest that has every instant which so few contradict.
-- A clock is excluded if more than half of the clocks share no instant with it.
+- The answer goes by the `max_faulty`, `max_drift_ppm` and `max_age_ms` that were read from the
+  config. A sample is widened as far as that drift calls for, rounded out to whole microseconds.
+- The server is synchronized exactly when a majority of the clocks support an instant that at most
+  `max_faulty` contradict. Otherwise `now`, `passed` and `wait` are all told that it isn't.
+- The range is the narrowest that has every instant which so few contradict. `passed` says `yes`
+  exactly when T is before all of those, and `wait` gives the shortest wait that's safe for them
+  all.
+- `silent=` names the clocks with no fresh sample, `used=` those that support such an instant, and
+  `excluded=` the rest. A clock that more than half of the clocks contradict is excluded.
+- Two ranges are put in order exactly when they share no instant, and never the wrong way round.
 
-It's also proved that a datagram gets at most one reply, which goes to its sender and is at most
-three times its size.
+**Proved from a datagram's bytes to those of its reply,** against the protocol as
+[src/grammar.stet](src/grammar.stet) states it:
 
-**Only tested:** reading requests and the config, writing replies and naming the clocks in them,
-the simulated clocks, polling and timing the samples, dropping old ones, widening them no more than
-is needed, and that a reply is never answered. test/run.py runs the built server with 32 clocks, 15
-of them lying, and 16 callers at once.
+- The server tries to send one reply to each request that it handles, and none to any other
+  datagram. Only wrong arguments get `invalid`.
+- The reply goes to the sender, and has the request's own ID and the answer to its own question,
+  from the samples and the monotonic clock as they were while it was handled. It asks for padding
+  only if that wouldn't fit, which never happens to a request of 400 bytes or more.
+- A reply is at most three times the size of its request, and is never itself a request.
 
-**Checked at run time:** that no sample is newer than the request that uses it, and that arithmetic
-doesn't overflow. Either would drop that request, and not give a wrong answer.
+**Proved of polling:** a sample holds what its clock reported, is timed from before the clock was
+asked until after it answered, and is stored for that clock alone.
+
+**Only tested:** reading the config's JSON, that every clock is polled and goes on being polled
+every `poll_ms`, the simulated clocks, the loop that hands each datagram on, the limit of 1,200
+bytes, and the exit codes. So no proof says that a simulated clock is right, or that the limits
+hold. A test with generated clocks checks the whole server against the true time, and test/run.py
+runs the built server with 32 clocks, 15 of them lying, and 16 callers at once.
+
+**Checked at run time:** that the config is valid, or else the server doesn't start. Also that
+there's a place for each clock's sample, that no sample is newer than the request that uses it, and
+that arithmetic doesn't overflow. The proofs are about requests that pass those checks. One that
+didn't would be dropped, and not given a wrong answer.
