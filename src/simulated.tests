@@ -26,6 +26,11 @@ test "a drift grows from when it began, and faults add up" {
   expect error_at(clock, 12s) == -93
 }
 
+test "a drift grows between one millisecond and the next" {
+  stopped = Reference { ..plain, faults: [Fault { effect: :drift_ppm(-1_000_000) }] }
+  expect error_at(stopped, 2999us) == -2999
+}
+
 test "a slow, noisy clock is right about some moment of its delay" {
   clock = Reference { ..plain, jitter_us: 10, delay_ms: 20 }
   var errors = Set<Int>()
