@@ -31,6 +31,16 @@ test "a drift grows between one millisecond and the next" {
   expect error_at(stopped, 2999us) == -2999
 }
 
+test "a drifting clock is within a microsecond of its rate" (
+  rate: Rate,
+  from_s: u8,
+  since: Micros,
+) {
+  clock = Reference { ..plain, faults: [Fault { effect: :drift_ppm(rate), from_s }] }
+  error = error_at(clock, from_s * 1s + since * 1us) else panic("the clock isn't silent")
+  expect (i128(error) * 1_000_000 - i128(since) * rate).abs() < 1_000_000
+}
+
 test "a slow, noisy clock is right about some moment of its delay" {
   clock = Reference { ..plain, jitter_us: 10, delay_ms: 20 }
   var errors = Set<Int>()
