@@ -53,7 +53,10 @@ fn Reference.report(self, truth: Moment, uptime: Duration, jitter: Offset) -> Ra
     match fault.effect {
       :silent => return none
       :jump_us(size) => shown += size
-      :drift_ppm(rate) => shown += (uptime - fault.from_s * 1s).ms() * rate / 1000
+      :drift_ppm(rate) => {
+        since = uptime - fault.from_s * 1s
+        shown += Int(i128(since.micros()) * rate / 1_000_000)
+      }
     }
   }
 
