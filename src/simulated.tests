@@ -41,6 +41,13 @@ test "a drifting clock is within a microsecond of its rate" (
   expect (i128(error) * 1_000_000 - i128(since) * rate).abs() < 1_000_000
 }
 
+test "a clock whose faults add up to more than 10,000 years is silent" {
+  year = each(31_536_000_000_000, -31_536_000_000_000)
+  years = each(9999, 10_001, 260_000, 300_000)
+  clock = Reference { ..plain, faults: List.filled(years, Fault { effect: :jump_us(year) }) }
+  expect error_at(clock, 0s) == if years < 10_000 { years * year } else { none }
+}
+
 test "a slow, noisy clock is right about some moment of its delay" {
   clock = Reference { ..plain, jitter_us: 10, delay_ms: 20 }
   var errors = Set<Int>()

@@ -20,10 +20,10 @@ CLOCKS = [
 ] + [{"name": name, "error_us": 1, "offset_us": 3_600_000_000} for name in LIARS]
 
 
-def write_config(max_faulty, **more):
+def write_config(max_faulty, clocks=CLOCKS, **more):
     with open("clocks.json", "w") as file:
         limits = {"max_faulty": max_faulty, "max_drift_ppm": 200, **more}
-        json.dump({**limits, "poll_ms": 50, "max_age_ms": 60_000, "clocks": CLOCKS}, file)
+        json.dump({**limits, "poll_ms": 50, "max_age_ms": 60_000, "clocks": clocks}, file)
 
 
 def true_time():
@@ -92,6 +92,18 @@ try:
         widths = sorted(callers.map(check_time, range(10_000)))
     assert widths[len(widths) // 2] < 1000, widths[len(widths) // 2]
     check_waiting()
+    server.terminate()
+    assert server.wait(timeout=10) == 0
+finally:
+    server.kill()
+
+# Faults add up, here to more microseconds than 64 bits hold. That mustn't end the server.
+years_back = [{"effect": {"jump_us": -31_536_000_000_000}}] * 300_000
+write_config(0, [{"name": "far", "error_us": 0, "faults": years_back}], max_drift_ppm=100_000)
+server = subprocess.Popen(COMMAND, stdout=subprocess.PIPE, text=True)
+try:
+    assert server.stdout.readline() == "listening on %s:%d\n" % ADDRESS
+    assert ask("now") == ["unsynchronized", "silent=far"]
     server.terminate()
     assert server.wait(timeout=10) == 0
 finally:
