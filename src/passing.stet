@@ -1,4 +1,6 @@
 // Whether an instant has definitely passed, and how long it takes until it has.
+must only panic explicitly
+
 import ./range { FineTime, Range, fine, picos_per_micro }
 import ./sample { DriftPpm, is_within_drift }
 

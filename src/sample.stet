@@ -1,4 +1,6 @@
 // A sample of a reference clock, and how it widens as it ages.
+must only panic explicitly
+
 import ./range { FineTime, Range, fine, picos_per_micro }
 
 // A reading of this machine's monotonic clock, rounded down to a microsecond.

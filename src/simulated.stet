@@ -1,5 +1,7 @@
 // Simulated reference clocks. Each takes the host's wall clock as the true time, and spoils it as
 // its part of the config file says.
+must only panic explicitly
+
 import json { Json }
 import tasks
 import ./protocol { Name }
