@@ -30,6 +30,7 @@
   majority. It's used again as soon as its sample agrees, which widening alone can bring about.
 - A clock that falls silent keeps its last sample, right or wrong, until that's too old. A sample's
   age counts from when it was asked for.
+- A simulated clock is silent while its faults take it more than 10,000 years from 1970.
 - Stepping the host's wall clock, or suspending the host, breaks the limit on drift. The range can
   then be wrong until the clocks have been polled again.
 - A datagram gets no reply if it's too long, isn't UTF-8, or has a bad ID or an unknown command.

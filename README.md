@@ -102,7 +102,8 @@ read, or have been spoiled since by drift beyond `max_drift_ppm`.
 - A reply is at most three times the size of its request, and is never itself a request.
 
 **Proved of polling:** a sample holds what its clock reported, is timed from before the clock was
-asked until after it answered, and is stored for that clock alone.
+asked until after it answered, and is stored for that clock alone. No reading, widened sample
+or wait overflows, whatever the config says.
 
 **Only tested:** reading the config's JSON, that every clock is polled and goes on being polled
 every `poll_ms`, the simulated clocks, the loop that hands each datagram on, the limit of 1,200
@@ -111,6 +112,6 @@ hold. A test with generated clocks checks the whole server against the true time
 runs the built server with 32 clocks, 15 of them lying, and 16 callers at once.
 
 **Checked at run time:** that the config is valid, or else the server doesn't start. Also that
-there's a place for each clock's sample, that no sample is newer than the request that uses it, and
-that arithmetic doesn't overflow. The proofs are about requests that pass those checks. One that
-didn't would be dropped, and not given a wrong answer.
+there's a place for each clock's sample, and that the monotonic clock doesn't run backward. The
+proofs are about runs that pass those checks. A failed one drops the request, or in polling ends the
+server, and never gives a wrong answer.

@@ -6,7 +6,7 @@
 // be narrower, but a liar that overlaps the right clocks could then steer it off the true time.
 part proofs/agreement
 
-import ./range { FineTime, Range, fine }
+import ./range { End, FineTime, Range, fine }
 
 pub spec fn supports(view: Range?, time: FineTime) -> Bool {
   view is some(range) and range.contains(time)
@@ -37,13 +37,13 @@ fn count_for(views: [Range?], instant: Int) -> Int {
 }
 
 // Support only changes at the ends of the clocks' ranges, so those are all that need to be tried.
-fn possible_ends(views: [Range?], max_faulty: Int) -> List<Int> {
+fn possible_ends(views: [Range?], max_faulty: Int) -> List<End> {
   claim every end in result { is_possible(views, max_faulty, fine(end)) }
   claim every end: Int {
     if is_end(views, end) and is_possible(views, max_faulty, fine(end)) { result.has(end) }
   }
 
-  var ends = List<Int>()
+  var ends = List<End>()
   for view in views {
     range = view else continue
     if count_against(views, range.earliest) <= max_faulty { ends.push(range.earliest) }

@@ -1,7 +1,7 @@
 // Whether an instant has definitely passed, and how long it takes until it has.
 must only panic explicitly
 
-import ./range { FineTime, Range, fine, picos_per_micro }
+import ./range { End, FineTime, Range, fine, picos_per_micro }
 import ./sample { DriftPpm, is_within_drift }
 
 pub fn has_passed(instant: Int, now: Range) -> Bool {
@@ -39,7 +39,7 @@ pub proof fn late_start_is_safe(
 }
 
 // Returns how many microseconds to wait, allowing for the waiter's clock to run fast by `drift`.
-pub fn wait_until_passed(instant: Int, now: Range, drift: DriftPpm) -> Int {
+pub fn wait_until_passed(instant: End, now: Range, drift: DriftPpm) -> Int {
   claim result >= 0 and (result == 0) == has_passed(instant, now)
   claim every truth: FineTime {
     if now.contains(truth) { is_long_enough(result, truth, instant, drift) }

@@ -61,7 +61,7 @@ test "a reply may be three times the size of its request, and no more" {
 
 test "a padded request has room for the longest reply" {
   name = "x".repeat(32)
-  range = Range { earliest: Int.min_value(), latest: Int.min_value() }
+  range = Range { earliest: -(1 << 60), latest: -(1 << 60) }
   sources = Sources { used: List.filled(config.max_clocks, name), excluded: [], silent: [] }
   expect reply_to("{name} now".pad_end(400), :time(range, sources)).starts_with("{name} time ")
 }

@@ -1,7 +1,10 @@
 // Ranges of possible times, and what can be said for certain about their order.
 
-// Both ends are in microseconds since 1970 (UTC), and both belong to the range.
-pub data Range { earliest: Int, latest: Int } where earliest <= latest
+// In microseconds since 1970 (UTC). There's room for any clock's reading, however far it's widened.
+pub type End = Int where -(1 << 60) <= it <= 1 << 60
+
+// Both ends belong to the range.
+pub data Range { earliest: End, latest: End } where earliest <= latest
 
 pub const picos_per_micro = 1_000_000
 

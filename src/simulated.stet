@@ -6,6 +6,7 @@ import json { Json }
 import tasks
 import ./protocol { Name }
 import ./range { Range }
+import ./sample { Reading, is_readable }
 
 pub port TrueTime {
   now() -> Moment
@@ -47,27 +48,28 @@ fn Fault.is_active(self, uptime: Duration) -> Bool {
   @from_s * 1s <= uptime and (@until_s is not some(end) or uptime < end * 1s)
 }
 
-// Returns what the clock reports when the true time is `truth`, or none if it's silent.
-fn Reference.report(self, truth: Moment, uptime: Duration, jitter: Offset) -> Range? {
-  var shown = truth.micros() + @offset_us + jitter
+// Returns what the clock reports when the true time is `truth`. That's none if it's silent, or if
+// its faults have taken it beyond what a reading can hold.
+fn Reference.report(self, truth: Moment, uptime: Duration, jitter: Offset) -> Reading? {
+  var shown = i128(truth.micros()) + @offset_us + jitter
   for fault in @faults {
     if not fault.is_active(uptime) { continue }
     match fault.effect {
       :silent => return none
       :jump_us(size) => shown += size
-      :drift_ppm(rate) => {
-        since = uptime - fault.from_s * 1s
-        shown += Int(i128(since.micros()) * rate / 1_000_000)
-      }
+      :drift_ppm(rate) => shown += i128((uptime - fault.from_s * 1s).micros()) * rate / 1_000_000
     }
   }
 
   // `truth` was rounded down, so the true time may be up to a microsecond later.
-  Range { earliest: shown - @error_us, latest: shown + @error_us + 1 }
+  earliest = shown - @error_us
+  latest = shown + @error_us + 1
+  if not is_readable(earliest) or not is_readable(latest) { return none }
+  Range { earliest: Int(earliest), latest: Int(latest) }
 }
 
 // Asks the clock for the time. It's read at a random point of its delay.
-pub fn Reference.ask(self, started: MonotonicTime) -> Range? {
+pub fn Reference.ask(self, started: MonotonicTime) -> Reading? {
   there_ms = Random.below(@delay_ms + 1)
   travel(there_ms)
   jitter = Random.below(2 * @jitter_us + 1) - @jitter_us
