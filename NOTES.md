@@ -2,6 +2,11 @@
 
 ## Open questions about the spec
 
+- **Over what stretch of time does the limit on faulty sources count?** Here, over `max_age_ms`.
+  With `max_faulty` 1, a clock that lies and falls silent, and another that tells the same lie five
+  seconds later, outvote a right third one, and the range is wrong. "At once" can't be promised,
+  since the clocks are read at different moments. Dropping a sample as soon as a poll fails would
+  shorten the stretch to about one poll, but the server could no longer ride out a short silence.
 - **How many sources are "enough"?** Here, more than half of all the configured clocks have to
   agree on some instant, and no more than `max_faulty` clocks may contradict that instant.
 - **Is a silent clock a faulty one?** Not here. The clocks that are left may still include

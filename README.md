@@ -55,7 +55,7 @@ A request is one datagram of words, and its reply is one line. Times are microse
 
 | Field | Meaning |
 |-|-|
-| `max_faulty` | How many clocks may be wrong at once. It has to be less than half of them |
+| `max_faulty` | How many different clocks may be wrong within any stretch of `max_age_ms`, even if they take turns. It has to be less than half of them |
 | `max_drift_ppm` | How far a second on the server's monotonic clock, or a waiting caller's, may be from a true one, in µs. At most 100,000 |
 | `poll_ms` | The pause between one clock's samples, 1,000 by default |
 | `max_age_ms` | A clock counts as silent once its latest sample is older than this, 10,000 by default |
@@ -69,7 +69,9 @@ after the server starts (by default, always), and its `effect` is `"silent"`, `{
 ## What's proved, and what's only tested
 
 "The limits hold" means that at most `max_faulty` of the samples in use were wrong when they were
-read, or have been spoiled since by drift beyond `max_drift_ppm`.
+read, or have been spoiled since by drift beyond `max_drift_ppm`. A wrong sample stays in use until
+it's replaced or older than `max_age_ms`, even if its clock has since recovered or fallen silent.
+Beyond the limits, the server can give a wrong answer with no warning.
 
 **Proved while the limits hold,** from the stored samples to the answer:
 

@@ -192,6 +192,31 @@ test "the server puts up with as many liars as the operator states, and no more"
   })
 }
 
+test "a clock that was wrong counts as faulty until its last sample is too old" {
+  // c0 lies and then falls silent, and c1 tells the same lie later. They're never wrong at once.
+  lie = Fault { effect: :jump_us(each(9000, -9000)) }
+  faults: List<List<Fault>> = [
+    [Fault { ..lie, until_s: 1 }, Fault { effect: :silent, from_s: 1 }],
+    [Fault { ..lie, from_s: 5 }],
+    [],
+    [],
+    [],
+  ]
+  clocks = List.filled_by(5, i => Reference { name: "c{i}", error_us: 100, faults: faults[i] })
+  max_faulty = each(1, 2)
+  with_server(json.encode(Config { max_faulty, max_drift_ppm: 200, clocks }), () => {
+    wait_until_uptime(6s)
+    if max_faulty == 1 {
+      expect send("x now".pad_end(400)) == "x unsynchronized silent=\n"
+    } else {
+      expect ask_time().sources == "used=c2,c3,c4 excluded=c0,c1 silent="
+    }
+
+    wait_until_uptime(11s)
+    expect ask_time().sources == "used=c2,c3,c4 excluded=c1 silent=c0"
+  })
+}
+
 test "the clocks are polled as often as the operator states" {
   poll_ms = each(50, 1000, 3000)
   with_server(three_clocks().replace(`"clocks"`, "\"poll_ms\":{poll_ms},\"clocks\""), () => {
@@ -234,6 +259,28 @@ test "with slow, noisy clocks and two liars in five, the range has the true time
     for pause in pauses {
       wait(pause * 1ms)
       expect ask_time().sources.contains("c2,c3,c4 excluded=")
+    }
+  })
+}
+
+test "clocks may take turns to lie, as long as max_age_ms passes between the turns" (
+  lie: Lie,
+  delays: [Delay; 3],
+  pause: Delay,
+) {
+  clocks = List.filled_by(3, i => Reference {
+    name: "c{i}",
+    error_us: 100,
+    delay_ms: delays[i],
+    faults: [Fault { effect: :jump_us(lie), from_s: 3 * i, until_s: 3 * i + 1 }],
+  })
+
+  config = Config { max_faulty: 1, max_drift_ppm: 200, poll_ms: 1000, max_age_ms: 2000, clocks }
+  with_server(json.encode(config), () => {
+    wait(500ms + pause * 1ms)
+    for _ in 0..16 {
+      _ = ask_time()
+      wait(400ms)
     }
   })
 }
