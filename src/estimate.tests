@@ -18,6 +18,12 @@ test "a sample is dropped once it's older than the limit" {
     == Estimate { range: none, standings: [:silent, :silent, :used] }
 }
 
+test "a slow sample's age counts from when it was asked for" {
+  slow = Sample { range: Range { earliest: 0, latest: 100 }, asked_at: 0, heard_at: 3_000_000 }
+  expect estimate([slow, slow, slow], limits, 5_000_000).standings == [:used, :used, :used]
+  expect estimate([slow, slow, slow], limits, 5_000_001).standings == [:silent, :silent, :silent]
+}
+
 test "before any clock is heard, the server is unsynchronized" {
   expect estimate([none, none, none], limits, 0).range is none
 }

@@ -131,6 +131,14 @@ test "clocks that all disagree leave the server unsynchronized" {
   })
 }
 
+test "a step of the wall clock is made good by the next poll" {
+  with_server(() => {
+    move_clock(each(1h, -1h))
+    wait(1100ms)
+    expect ask_time().sources == "used=a,b,c excluded= silent="
+  })
+}
+
 test "a slow clock holds up no other, and its delay doesn't make it wrong" {
   with_server(three_clocks(c: `"delay_ms":3000`), () => {
     expect ask_time().sources == "used=a,b excluded= silent=c"
@@ -341,5 +349,17 @@ test "SIGTERM stops the server at once" {
     since = checkpoint()
     send_sigterm()
     expect since.exit_codes() == [0] and checkpoint().at - since.at < 1000
+  })
+}
+
+test "the server exits with 1 if its socket breaks" {
+  with_server(() => {
+    // The client's receive takes the first answer, and the server's next one takes the second.
+    Udp.receive.answer_next(:timed_out)
+    Udp.receive.answer_next(each(:closed, :malformed))
+    since = checkpoint()
+    _ = send("x passed 0")
+    wait(100ms)
+    expect since.exit_codes() == [1]
   })
 }

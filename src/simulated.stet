@@ -17,7 +17,11 @@ default TrueTime = WallClock {}
 shared type WallClock {}
 
 WallClock is TrueTime {
-  fn now(self) -> Moment { Clock.now() }
+  fn now(self) -> Moment {
+    claim last Clock.now returned wall and wall == result
+
+    Clock.now()
+  }
 }
 
 // Each of these goes up to a year.
