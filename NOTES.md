@@ -13,6 +13,13 @@
   `max_faulty` liars, so silence widens the range, and never makes it wrong.
 - **What is the true time, when the references are simulated?** Here it's the host's wall clock.
   The server itself ages its samples by the monotonic clock alone.
+- **Should the server notice that its host was suspended, or its wall clock stepped?** It doesn't.
+  Either breaks the limit on drift, so answers can be wrong until the clocks answer again, or for up
+  to `max_age_ms` if they're silent. It could compare the two host clocks and drop its samples, but
+  that would be peeking at what stands for the true time.
+- **Should a config be refused if a right clock's samples can expire between polls?** It isn't, so
+  that slow clocks can be simulated. Unless `max_age_ms` is a few milliseconds more than `poll_ms`
+  plus twice its `delay_ms`, a clock is silent for part or all of each round.
 
 ## Rules that must always hold
 
@@ -36,8 +43,7 @@
 - A clock that falls silent keeps its last sample, right or wrong, until that's too old. A sample's
   age counts from when it was asked for.
 - A simulated clock is silent while its faults take it more than 10,000 years from 1970.
-- Stepping the host's wall clock, or suspending the host, breaks the limit on drift. The range can
-  then be wrong until the clocks have been polled again.
+- No caller is limited, so a flood of requests crowds out other callers' datagrams. Polling goes on.
 - A datagram gets no reply if it's too long, isn't UTF-8, or has a bad ID or an unknown command.
 - The server saves nothing. It exits with 0 on SIGTERM, 2 for a bad option or config, and 1 if it
   can't listen.
