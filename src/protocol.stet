@@ -1,7 +1,7 @@
 // The wire format. A request is one datagram of words, `ID COMMAND ARGUMENTS`, and its reply is one
 // line that begins with the same ID.
 import ./grammar
-import ./range { Order, Range }
+import ./range { Instant, Order, Range }
 
 pub const max_request_size = 1200
 
@@ -17,9 +17,6 @@ pub type Name = Text where is_name(it), "has to be 1 to 32 letters, digits, dash
 fn is_name(word: Str) -> Bool {
   1 <= word.size <= 32 and word.bytes.all(c => c is 'a'..='z' | 'A'..='Z' | '0'..='9' | '-' | '_')
 }
-
-// In microseconds, from 1970 to the end of the year 9999. Today's time in nanoseconds is too large.
-pub type Instant = Int where 0 <= it <= 253_402_300_799_999_999
 
 // `invalid` is a known command with the wrong arguments.
 pub type Question = now | passed(Instant) | wait(Instant) | order(Range, Range) | invalid

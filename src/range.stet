@@ -3,6 +3,9 @@
 // In microseconds since 1970 (UTC). There's room for any clock's reading, however far it's widened.
 pub type End = Int where -(1 << 60) <= it <= 1 << 60
 
+// In microseconds, from 1970 to the end of the year 9999. Today's time in nanoseconds is too large.
+pub type Instant = Int where 0 <= it <= 253_402_300_799_999_999
+
 // Both ends belong to the range.
 pub data Range { earliest: End, latest: End } where earliest <= latest
 
