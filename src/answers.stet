@@ -6,6 +6,7 @@ import ./estimate {
   standing_of,
 }
 import ./grammar
+import ./keeping { Links }
 import ./passing { has_passed, is_long_enough, wait_until_passed }
 import ./protocol { Answer, Name, Question, Sources }
 import ./range { FineTime, fine }
@@ -45,6 +46,8 @@ pub fn answer(question: Question, config: Config, samples: [Sample?], now: Tick)
     :wait(instant) => result is :unsynchronized
       or (result is :sleep(micros) and is_shortest_wait(micros, instant, samples, limits, now))
     :order(first, second) => result == :ordered(first.order(second))
+    :link(_, _) => result is :linked | :full
+    :unlink(_) => result is :unlinked
     :invalid => result is :invalid
   }
 
@@ -98,6 +101,11 @@ pub fn answer(question: Question, config: Config, samples: [Sample?], now: Tick)
       :sleep(wait_until_passed(instant, range, config.max_drift_ppm))
     }
     :order(first, second) => :ordered(first.order(second))
+    :link(name, link) => if Links.add(name, link) { :linked } else { :full }
+    :unlink(name) => {
+      Links.forget(name)
+      :unlinked
+    }
     :invalid => :invalid
   }
 }
@@ -108,6 +116,7 @@ spec fn is_true(answer: Answer, question: Question, truth: FineTime, drift: Int)
     :passed(true) => question is :passed(instant) and truth.picos > fine(instant).picos
     :sleep(micros) => question is :wait(instant) and is_long_enough(micros, truth, instant, drift)
     :passed(false) | :no_time(_) | :unsynchronized | :ordered(_) | :invalid => true
+    :linked | :full | :unlinked => true
   }
 }
 

@@ -9,7 +9,12 @@ pub spec fn is_id(word: [u8]) -> Bool {
 }
 
 spec fn is_command(word: [u8]) -> Bool {
-  word == "now" or word == "passed" or word == "wait" or word == "order"
+  word == "now"
+    or word == "passed"
+    or word == "wait"
+    or word == "order"
+    or word == "link"
+    or word == "unlink"
 }
 
 pub spec fn is_request(datagram: [u8]) -> Bool {
@@ -32,8 +37,11 @@ pub spec fn is_range(first: [u8], last: [u8]) -> Bool {
 spec fn has_right_arguments(words: [[u8]]) -> Bool {
   match words {
     [_, command] => command == "now"
-    [_, command, instant] => (command == "passed" or command == "wait") and is_instant(instant)
+    [_, command, word] => ((command == "passed" or command == "wait") and is_instant(word))
+      or (command == "unlink" and is_id(word))
     [_, command, a, b, c, d] => command == "order" and is_range(a, b) and is_range(c, d)
+    [_, command, name, a, b, c, d] =>
+      command == "link" and is_id(name) and is_range(a, b) and is_range(c, d)
     else => false
   }
 }
@@ -51,6 +59,13 @@ pub spec fn asks(datagram: [u8], question: Question) -> Bool {
       and first.latest == number(words[3])
       and second.earliest == number(words[4])
       and second.latest == number(words[5])
+    :link(name, link) => words[1] == "link"
+      and name.bytes == words[2]
+      and link.sent == number(words[3])
+      and link.received == number(words[4])
+      and link.earliest == number(words[5])
+      and link.latest == number(words[6])
+    :unlink(name) => words[1] == "unlink" and name.bytes == words[2]
     :invalid => false
   }
 }
@@ -77,6 +92,9 @@ spec fn words_for(answer: Answer) -> [u8] {
     :ordered(:before) => "before"
     :ordered(:after) => "after"
     :ordered(:overlap) => "overlap"
+    :linked => "linked"
+    :full => "full"
+    :unlinked => "unlinked"
     :invalid => "invalid"
   }
 }
@@ -102,6 +120,7 @@ pub spec fn name_count(answer: Answer) -> Int {
     :time(_, sources) => sources.used.size + sources.excluded.size + sources.silent.size
     :no_time(silent) => silent.size
     :unsynchronized | :passed(_) | :sleep(_) | :ordered(_) | :invalid => 0
+    :linked | :full | :unlinked => 0
   }
 }
 

@@ -7,6 +7,7 @@ import tasks
 import ./answers
 import ./config { Config }
 import ./grammar
+import ./keeping { Book, Links }
 import ./polling { Board, Samples }
 import ./protocol
 
@@ -116,7 +117,7 @@ fn main() {
   socket = net.listen_udp(options.listen.host, options.listen.port)
   port = LocalPort.of_socket(socket) else fail SocketFailed {}
   Console.line("listening on {options.listen.line_with_port(port)}")
-  with Samples = Board.new(config.clocks.size) {
+  with Samples = Board.new(config.clocks.size), Links = Book.new() {
     tasks.cancel_when(
       () => {
         _ = tasks.all(() => serve(socket, config), () => polling.poll_clocks(config))

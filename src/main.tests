@@ -46,6 +46,12 @@ fn send(datagram: Str, client: Str = "client") -> Text {
   write_bytes(client, datagram, 100ms).bytes().utf8_lossy()
 }
 
+// Sends a padded request, and returns the words of its reply that follow the ID.
+fn ask(request: Str, client: Str = "client") -> Text {
+  reply = send("{client} {request}".pad_end(400), client)
+  reply.strip_prefix("{client} ")?.strip_suffix("\n") else panic("not a reply to {request}")
+}
+
 // The true time, as the server's clocks see it.
 fn true_time() -> Int { TrueTime.now().micros() }
 
@@ -329,6 +335,23 @@ test "two ranges are put in order only if they don't overlap" {
     expect send("b order 20 30 10 19") == "b after\n"
     expect send("c order 10 20 20 30") == "c overlap\n"
     expect send("d order 20 10 20 30") == "d invalid\n"
+  })
+}
+
+test "when callers ask together for more names than there are, just 64 get one" {
+  with_server(() => {
+    replies = tasks.map_index(70, i => ask("link n{i} 1 2 3 4", "client-{i}"))
+    expect replies.count(reply => reply == "linked") == 64
+    expect replies.count(reply => reply == "full") == 6
+
+    // A name that's kept takes more links, and only unlinking such a name makes room.
+    kept = replies.find("linked") else panic("none was linked")
+    expect ask("link n{kept} 5 6 7 8") == "linked"
+    expect ask("unlink nobody") == "unlinked"
+    expect ask("link late 1 2 3 4") == "full"
+    expect ask("link late 2 1 3 4") == "invalid"
+    expect ask("unlink n{kept}") == "unlinked"
+    expect ask("link late 1 2 3 4") == "linked"
   })
 }
 

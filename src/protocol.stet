@@ -1,6 +1,7 @@
 // The wire format. A request is one datagram of words, `ID COMMAND ARGUMENTS`, and its reply is one
 // line that begins with the same ID.
 import ./grammar
+import ./link { Link }
 import ./range { Instant, Order, Range }
 
 pub const max_request_size = 1200
@@ -19,7 +20,14 @@ fn is_name(word: Str) -> Bool {
 }
 
 // `invalid` is a known command with the wrong arguments.
-pub type Question = now | passed(Instant) | wait(Instant) | order(Range, Range) | invalid
+pub type Question =
+  | now
+  | passed(Instant)
+  | wait(Instant)
+  | order(Range, Range)
+  | link(Name, Link)
+  | unlink(Name)
+  | invalid
 
 // `size` is the whole datagram's, which has at least a space and `now` after the ID.
 pub data Request { id: Name, question: Question, size: Size } where size >= id.size + 4
@@ -33,9 +41,12 @@ pub type Answer =
   | sleep(micros: Int)
   | unsynchronized
   | ordered(Order)
+  | linked
+  | full
+  | unlinked
   | invalid
 
-// Returns none for a datagram that gets no reply. No reply begins with a command's name, so two
+// Returns none for a datagram that gets no reply. No reply's second word is a command, so two
 // servers can't be tricked into answering each other forever.
 pub fn parse_request(datagram: [u8]) -> Request? {
   claim (result is not none) == grammar.is_request(datagram)
@@ -55,6 +66,8 @@ pub fn parse_request(datagram: [u8]) -> Request? {
     "passed" => parse_one_instant(arguments).map(instant => Question.passed(instant))
     "wait" => parse_one_instant(arguments).map(instant => Question.wait(instant))
     "order" => parse_order(arguments)
+    "link" => parse_link(arguments)
+    "unlink" => parse_unlink(arguments)
     else => return none
   }
 
@@ -69,6 +82,22 @@ fn parse_one_instant(arguments: [Str]) -> Instant? {
 fn parse_order(arguments: [Str]) -> Question? {
   [a, b, c, d] = arguments else return none
   :order(try parse_range(a, b), try parse_range(c, d))
+}
+
+fn parse_link(arguments: [Str]) -> Question? {
+  [name, a, b, c, d] = arguments else return none
+  Range { earliest: sent, latest: received } = try parse_range(a, b)
+  Range { earliest, latest } = try parse_range(c, d)
+  :link(try parse_name(name), Link { sent, received, earliest, latest })
+}
+
+fn parse_unlink(arguments: [Str]) -> Question? {
+  [name] = arguments else return none
+  :unlink(try parse_name(name))
+}
+
+fn parse_name(word: Str) -> Name? {
+  if is_name(word) { word } else { none }
 }
 
 fn parse_range(first: Str, last: Str) -> Range? {
@@ -103,6 +132,9 @@ fn format_reply(id: Str, answer: Answer) -> Text {
     :sleep(micros) => "{id} sleep {micros}\n"
     :unsynchronized => "{id} unsynchronized\n"
     :ordered(order) => "{id} {order.name}\n"
+    :linked => "{id} linked\n"
+    :full => "{id} full\n"
+    :unlinked => "{id} unlinked\n"
     :invalid => "{id} invalid\n"
   }
 }

@@ -39,6 +39,26 @@ test "passed and wait take exactly one instant" {
   expect question("7 {each("passed", "wait")} {arguments}") == :invalid
 }
 
+test "link takes a name, two readings and a range, and unlink takes a name" {
+  expect question("7 link gw-1 1 2 3 4")
+    == :link("gw-1", Link { sent: 1, received: 2, earliest: 3, latest: 4 })
+  expect question("7 unlink {"x".repeat(32)}") == :unlink("x".repeat(32))
+  request = each(
+    "link",
+    "link c 2 1 5 6",
+    "link c 1 2 6 5",
+    "link c.d 1 2 5 6",
+    "link c 1 2 5",
+    "link c 1 2 5 6 7",
+    "link c 1 253402300800000000 5 6",
+    "link c 1 2 5 253402300800000000",
+    "unlink",
+    "unlink a b",
+    "unlink {"x".repeat(33)}",
+  )
+  expect question("7 {request}") == :invalid
+}
+
 test "anything else isn't a request" {
   expect question(each("", "7", "order 1 2 3 4", "7 ORDER 1 2 3 4", "é order 1 2 3 4")) is none
   expect parse_request([0xff, ' ', 'o', 'r', 'd', 'e', 'r']) is none
