@@ -11,6 +11,7 @@ import ./passing { has_passed, is_long_enough, wait_until_passed }
 import ./protocol { Answer, Name, Question, Sources }
 import ./range { FineTime, fine }
 import ./sample { Sample, Tick }
+import ./stamping { stamp }
 
 // `samples` has the latest sample of each of the config's clocks.
 pub fn answer(question: Question, config: Config, samples: [Sample?], now: Tick) -> Answer {
@@ -27,7 +28,8 @@ pub fn answer(question: Question, config: Config, samples: [Sample?], now: Tick)
 
   // When the server is unsynchronized, it says so to every question about the time, and only then.
   claim (result is :no_time(_) | :unsynchronized)
-    == (question is :now | :passed(_) | :wait(_) and not has_enough_agreement(samples, limits, now))
+    == (question is :now | :passed(_) | :wait(_) | :stamp(_, _)
+      and not has_enough_agreement(samples, limits, now))
 
   // It's synchronized whenever the limits hold and most of the clocks are right.
   claim every truth: FineTime {
@@ -48,6 +50,7 @@ pub fn answer(question: Question, config: Config, samples: [Sample?], now: Tick)
     :order(first, second) => result == :ordered(first.order(second))
     :link(_, _) => result is :linked | :full
     :unlink(_) => result is :unlinked
+    :stamp(_, _) => result is :unsynchronized | :stamped(_)
     :invalid => result is :invalid
   }
 
@@ -106,6 +109,11 @@ pub fn answer(question: Question, config: Config, samples: [Sample?], now: Tick)
       Links.forget(name)
       :unlinked
     }
+    :stamp(name, readings) => {
+      if found.range is none { return :unsynchronized }
+      links = Links.kept(name)
+      :stamped(readings.map(reading => stamp(links, reading, config.limits())))
+    }
     :invalid => :invalid
   }
 }
@@ -116,7 +124,7 @@ spec fn is_true(answer: Answer, question: Question, truth: FineTime, drift: Int)
     :passed(true) => question is :passed(instant) and truth.picos > fine(instant).picos
     :sleep(micros) => question is :wait(instant) and is_long_enough(micros, truth, instant, drift)
     :passed(false) | :no_time(_) | :unsynchronized | :ordered(_) | :invalid => true
-    :linked | :full | :unlinked => true
+    :linked | :full | :unlinked | :stamped(_) => true
   }
 }
 

@@ -3,6 +3,7 @@
 part proofs/grammar
 
 import ./protocol { Answer, Name, Question }
+import ./stamping { Stamp }
 
 pub spec fn is_id(word: [u8]) -> Bool {
   1 <= word.size <= 32 and every c in word { c is 'a'..='z' | 'A'..='Z' | '0'..='9' | '-' | '_' }
@@ -15,6 +16,7 @@ spec fn is_command(word: [u8]) -> Bool {
     or word == "order"
     or word == "link"
     or word == "unlink"
+    or word == "stamp"
 }
 
 pub spec fn is_request(datagram: [u8]) -> Bool {
@@ -36,6 +38,9 @@ pub spec fn is_range(first: [u8], last: [u8]) -> Bool {
 
 spec fn has_right_arguments(words: [[u8]]) -> Bool {
   match words {
+    [_, command, name, _, ..] if command == "stamp" => is_id(name)
+      and words.size <= 3 + 16
+      and every word in words[3..] { is_instant(word) }
     [_, command] => command == "now"
     [_, command, word] => ((command == "passed" or command == "wait") and is_instant(word))
       or (command == "unlink" and is_id(word))
@@ -66,11 +71,23 @@ pub spec fn asks(datagram: [u8], question: Question) -> Bool {
       and link.earliest == number(words[5])
       and link.latest == number(words[6])
     :unlink(name) => words[1] == "unlink" and name.bytes == words[2]
+    :stamp(name, readings) => words[1] == "stamp"
+      and name.bytes == words[2]
+      and readings.size == words.size - 3
+      and every i, reading in readings { reading == number(words[3 + i]) }
     :invalid => false
   }
 }
 
 spec fn listed(names: [Name]) -> [u8] { names.map(name => name.bytes).join(",") }
+
+pub spec fn word_for(stamp: Stamp) -> [u8] {
+  match stamp {
+    :range(range) => signed_decimal(range.earliest) + ".." + signed_decimal(range.latest)
+    :unknown => "unknown"
+    :conflict => "conflict"
+  }
+}
 
 // What follows the ID in a reply.
 spec fn words_for(answer: Answer) -> [u8] {
@@ -95,6 +112,7 @@ spec fn words_for(answer: Answer) -> [u8] {
     :linked => "linked"
     :full => "full"
     :unlinked => "unlinked"
+    :stamped(stamps) => "stamped " + stamps.map(stamp => word_for(stamp)).join(" ")
     :invalid => "invalid"
   }
 }
@@ -120,7 +138,7 @@ pub spec fn name_count(answer: Answer) -> Int {
     :time(_, sources) => sources.used.size + sources.excluded.size + sources.silent.size
     :no_time(silent) => silent.size
     :unsynchronized | :passed(_) | :sleep(_) | :ordered(_) | :invalid => 0
-    :linked | :full | :unlinked => 0
+    :linked | :full | :unlinked | :stamped(_) => 0
   }
 }
 

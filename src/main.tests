@@ -1,7 +1,9 @@
 // These tests run the real main on a simulated network and clock.
 import json
 import sim
-import server/scenarios { checkpoint, move_clock, send_sigterm, udp_connect_to, wait, write_bytes }
+import server/scenarios {
+  checkpoint, move_clock, send_sigterm, start, udp_connect_to, wait, write_bytes,
+}
 import ./simulated { Fault, Reference, TrueTime }
 
 // The simulator counts whole milliseconds, and makes up the wall clock's last three digits. To the
@@ -335,6 +337,107 @@ test "two ranges are put in order only if they don't overlap" {
     expect send("b order 20 30 10 19") == "b after\n"
     expect send("c order 10 20 20 30") == "c overlap\n"
     expect send("d order 20 10 20 30") == "d invalid\n"
+  })
+}
+
+const first_link = "link a 20000000 20000100 1800000000000000 1800000000000040"
+const later_link = "link a 22000000 22000020 1800000001999990 1800000002000030"
+const other_link = "link b 500 520 1800000001000000 1800000001000040"
+
+test "gateways link their clocks and stamp their readings" {
+  with_server(() => {
+    // One link.
+    expect ask(first_link) == "linked"
+    expect ask("stamp a 21000000 20000050 19000000")
+      == "stamped 1800000000999699..1800000001000242 1799999999999948..1800000000000092 "
+        + "1799999998999698..1799999999000241"
+
+    // Its reach.
+    expect ask("stamp a 30000100 30000101 10000000 9999999")
+      == "stamped 1800000009997999..1800000010002142 unknown "
+        + "1799999989997898..1799999990002041 unknown"
+    expect ask("stamp nobody 5") == "stamped unknown"
+    expect ask("link z 100 100 0 0") == "linked"
+    expect ask("stamp z 50 200") == "stamped unknown 98..102"
+
+    // A later link narrows a stamp.
+    expect ask(later_link) == "linked" and ask(later_link) == "linked"
+    expect ask("stamp a 21000000") == "stamped 1800000000999768..1800000001000231"
+
+    // Two gateways.
+    expect ask(other_link) == "linked"
+    expect ask("stamp b 753") == "stamped 1800000001000231..1800000001000295"
+
+    // A clock that lost a second.
+    expect ask("link a 35000000 35000020 1800000016000000 1800000016000040") == "linked"
+    expect ask("stamp a 21000000 28000000 35000010")
+      == "stamped 1800000000999768..1800000001000231 conflict 1800000015999988..1800000016000052"
+
+    // Bad requests.
+    for request in ["link c 2 1 5 6", "link c 1 2 6 5", "link c.d 1 2 5 6", "unlink"] {
+      expect ask(request) == "invalid"
+    }
+
+    for readings in ["", " -1", " 5".repeat(17)] { expect ask("stamp a{readings}") == "invalid" }
+    expect send("1 stamp b 753") == "1 pad 400\n"
+
+    // The limit on names.
+    for i in 0..61 { expect ask("link n{i} 1 2 3 4") == "linked" }
+    expect ask("link late 100 100 5000 5000") == "full"
+    expect ask("stamp late 100") == "stamped unknown"
+    expect ask("unlink a") == "unlinked" and ask("unlink a") == "unlinked"
+    expect ask("stamp a 21000000") == "stamped unknown"
+    expect ask("link late 100 100 5000 5000") == "linked"
+
+    // The limit on links. These take minutes of the server's time, which makes no link too old.
+    for n in 100_000_001..=100_004_095 { expect ask("link late {n} {n} {n} {n}") == "linked" }
+    expect ask("link late 100 100 5000 5000") == "linked"
+    expect ask("stamp late 100") == "stamped 4998..5002"
+    expect ask("link late{" 100004096".repeat(4)}") == "linked"
+    expect ask("stamp late 100") == "stamped unknown"
+  })
+}
+
+test "links outlast an outage, but not a restart" {
+  clock = Reference {
+    name: "only",
+    error_us: 100,
+    faults: [Fault { effect: :silent, from_s: 2, until_s: 5 }],
+  }
+
+  config = Config {
+    max_faulty: 0,
+    max_drift_ppm: 200,
+    poll_ms: 100,
+    max_age_ms: 500,
+    clocks: [clock],
+  }
+
+  with_server(json.encode(config), () => {
+    wait_until_uptime(1s)
+    expect ask(first_link) == "linked"
+    expect ask("link gone 9 9 9 9") == "linked"
+
+    wait_until_uptime(4s)
+    expect ask("stamp a 20000050") == "unsynchronized"
+    expect ask("stamp a") == "invalid"
+    expect ask(other_link) == "linked"
+    expect ask("unlink gone") == "unlinked"
+
+    wait_until_uptime(6s)
+    expect ask("stamp a 20000050") == "stamped 1799999999999948..1800000000000092"
+    expect ask("stamp gone 9") == "stamped unknown"
+
+    send_sigterm()
+    start([])
+    expect ask("stamp a 20000050") == "stamped unknown"
+  })
+}
+
+test "a stamp goes by the drift and the reach that the operator states" {
+  with_server(heard_once(drift_ppm: 1000, max_age_ms: 2000), () => {
+    expect ask("link a 0 0 5000 5000") == "linked"
+    expect ask("stamp a 2000000 2000001") == "stamped 2002999..2007002 unknown"
   })
 }
 

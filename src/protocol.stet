@@ -3,6 +3,7 @@
 import ./grammar
 import ./link { Link }
 import ./range { Instant, Order, Range }
+import ./stamping { Stamp }
 
 pub const max_request_size = 1200
 
@@ -19,6 +20,9 @@ fn is_name(word: Str) -> Bool {
   1 <= word.size <= 32 and word.bytes.all(c => c is 'a'..='z' | 'A'..='Z' | '0'..='9' | '-' | '_')
 }
 
+// The readings of a caller's clock that one request may have stamped.
+pub type Readings = List<Instant> where 1 <= it.size <= 16
+
 // `invalid` is a known command with the wrong arguments.
 pub type Question =
   | now
@@ -27,6 +31,7 @@ pub type Question =
   | order(Range, Range)
   | link(Name, Link)
   | unlink(Name)
+  | stamp(Name, Readings)
   | invalid
 
 // `size` is the whole datagram's, which has at least a space and `now` after the ID.
@@ -44,6 +49,7 @@ pub type Answer =
   | linked
   | full
   | unlinked
+  | stamped(List<Stamp>)
   | invalid
 
 // Returns none for a datagram that gets no reply. No reply's second word is a command, so two
@@ -68,6 +74,7 @@ pub fn parse_request(datagram: [u8]) -> Request? {
     "order" => parse_order(arguments)
     "link" => parse_link(arguments)
     "unlink" => parse_unlink(arguments)
+    "stamp" => parse_stamp(arguments)
     else => return none
   }
 
@@ -94,6 +101,13 @@ fn parse_link(arguments: [Str]) -> Question? {
 fn parse_unlink(arguments: [Str]) -> Question? {
   [name] = arguments else return none
   :unlink(try parse_name(name))
+}
+
+fn parse_stamp(arguments: [Str]) -> Question? {
+  [name, ..] = arguments else return none
+  var readings = List<Instant>()
+  for word in arguments[1..] { readings.push(try parse_instant(word)) }
+  :stamp(try parse_name(name), try Readings.of(readings))
 }
 
 fn parse_name(word: Str) -> Name? {
@@ -135,6 +149,7 @@ fn format_reply(id: Str, answer: Answer) -> Text {
     :linked => "{id} linked\n"
     :full => "{id} full\n"
     :unlinked => "{id} unlinked\n"
+    :stamped(stamps) => "{id} stamped {stamps.map(format_stamp).join(" ")}\n"
     :invalid => "{id} invalid\n"
   }
 }
@@ -142,4 +157,12 @@ fn format_reply(id: Str, answer: Answer) -> Text {
 fn format_sources(sources: Sources) -> Text {
   Sources { used, excluded, silent } = sources
   "used={used.join(",")} excluded={excluded.join(",")} silent={silent.join(",")}"
+}
+
+fn format_stamp(stamp: Stamp) -> Text {
+  match stamp {
+    :range(range) => "{range.earliest}..{range.latest}"
+    :unknown => "unknown"
+    :conflict => "conflict"
+  }
 }

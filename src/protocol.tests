@@ -59,6 +59,13 @@ test "link takes a name, two readings and a range, and unlink takes a name" {
   expect question("7 {request}") == :invalid
 }
 
+test "stamp takes a name and 1 to 16 readings" {
+  expect question("7 stamp a 5 0 5") == :stamp("a", [5, 0, 5])
+  expect question("7 stamp a{" 5".repeat(16)}") == :stamp("a", List.filled(16, 5))
+  arguments = each("", "a", "a -1", "a 1 x", "a.b 1", "a 253402300800000000", "a{" 5".repeat(17)}")
+  expect question("7 stamp {arguments}") == :invalid
+}
+
 test "anything else isn't a request" {
   expect question(each("", "7", "order 1 2 3 4", "7 ORDER 1 2 3 4", "é order 1 2 3 4")) is none
   expect parse_request([0xff, ' ', 'o', 'r', 'd', 'e', 'r']) is none
@@ -84,6 +91,14 @@ test "a padded request has room for the longest reply" {
   range = Range { earliest: -(1 << 60), latest: -(1 << 60) }
   sources = Sources { used: List.filled(config.max_clocks, name), excluded: [], silent: [] }
   expect reply_to("{name} now".pad_end(400), :time(range, sources)).starts_with("{name} time ")
+}
+
+test "the longest stamp request fits in 400 bytes, and has room for its reply" {
+  (name, last) = ("x".repeat(32), 253_402_300_799_999_999)
+  request = "{name} stamp {name}{" {last}".repeat(16)}"
+  stamps = List.filled(16, Stamp.range(Range { earliest: last, latest: last }))
+  expect request.size <= 400
+  expect reply_to(request, :stamped(stamps)) == "{name} stamped{" {last}..{last}".repeat(16)}\n"
 }
 
 test "the shortest of the other requests need no padding" {
