@@ -11,7 +11,7 @@ import ./passing { has_passed, is_long_enough, wait_until_passed }
 import ./protocol { Answer, Name, Question, Sources }
 import ./range { FineTime, fine }
 import ./sample { Sample, Tick }
-import ./stamping { stamp }
+import ./stamping { compare, stamp }
 
 // `samples` has the latest sample of each of the config's clocks.
 pub fn answer(question: Question, config: Config, samples: [Sample?], now: Tick) -> Answer {
@@ -28,7 +28,7 @@ pub fn answer(question: Question, config: Config, samples: [Sample?], now: Tick)
 
   // When the server is unsynchronized, it says so to every question about the time, and only then.
   claim (result is :no_time(_) | :unsynchronized)
-    == (question is :now | :passed(_) | :wait(_) | :stamp(_, _)
+    == (question is :now | :passed(_) | :wait(_) | :stamp(_, _) | :compare(_, _)
       and not has_enough_agreement(samples, limits, now))
 
   // It's synchronized whenever the limits hold and most of the clocks are right.
@@ -51,6 +51,7 @@ pub fn answer(question: Question, config: Config, samples: [Sample?], now: Tick)
     :link(_, _) => result is :linked | :full
     :unlink(_) => result is :unlinked
     :stamp(_, _) => result is :unsynchronized | :stamped(_)
+    :compare(_, _) => result is :unsynchronized | :compared(_)
     :invalid => result is :invalid
   }
 
@@ -114,6 +115,15 @@ pub fn answer(question: Question, config: Config, samples: [Sample?], now: Tick)
       links = Links.kept(name)
       :stamped(readings.map(reading => stamp(links, reading, config.limits())))
     }
+    :compare(first, second) => {
+      if found.range is none { return :unsynchronized }
+      :compared(
+        compare(
+          stamp(Links.kept(first.name), first.reading, config.limits()),
+          stamp(Links.kept(second.name), second.reading, config.limits()),
+        )
+      )
+    }
     :invalid => :invalid
   }
 }
@@ -124,7 +134,7 @@ spec fn is_true(answer: Answer, question: Question, truth: FineTime, drift: Int)
     :passed(true) => question is :passed(instant) and truth.picos > fine(instant).picos
     :sleep(micros) => question is :wait(instant) and is_long_enough(micros, truth, instant, drift)
     :passed(false) | :no_time(_) | :unsynchronized | :ordered(_) | :invalid => true
-    :linked | :full | :unlinked | :stamped(_) => true
+    :linked | :full | :unlinked | :stamped(_) | :compared(_) => true
   }
 }
 

@@ -17,6 +17,7 @@ spec fn is_command(word: [u8]) -> Bool {
     or word == "link"
     or word == "unlink"
     or word == "stamp"
+    or word == "compare"
 }
 
 pub spec fn is_request(datagram: [u8]) -> Bool {
@@ -44,7 +45,8 @@ spec fn has_right_arguments(words: [[u8]]) -> Bool {
     [_, command] => command == "now"
     [_, command, word] => ((command == "passed" or command == "wait") and is_instant(word))
       or (command == "unlink" and is_id(word))
-    [_, command, a, b, c, d] => command == "order" and is_range(a, b) and is_range(c, d)
+    [_, command, a, b, c, d] => (command == "order" and is_range(a, b) and is_range(c, d))
+      or (command == "compare" and is_id(a) and is_instant(b) and is_id(c) and is_instant(d))
     [_, command, name, a, b, c, d] =>
       command == "link" and is_id(name) and is_range(a, b) and is_range(c, d)
     else => false
@@ -75,6 +77,11 @@ pub spec fn asks(datagram: [u8], question: Question) -> Bool {
       and name.bytes == words[2]
       and readings.size == words.size - 3
       and every i, reading in readings { reading == number(words[3 + i]) }
+    :compare(first, second) => words[1] == "compare"
+      and first.name.bytes == words[2]
+      and first.reading == number(words[3])
+      and second.name.bytes == words[4]
+      and second.reading == number(words[5])
     :invalid => false
   }
 }
@@ -106,13 +113,15 @@ spec fn words_for(answer: Answer) -> [u8] {
     :unsynchronized => "unsynchronized"
     :passed(has_passed) => if has_passed { "yes" } else { "no" }
     :sleep(micros) => "sleep " + signed_decimal(micros)
-    :ordered(:before) => "before"
-    :ordered(:after) => "after"
-    :ordered(:overlap) => "overlap"
+    :ordered(:before) | :compared(:ordered(:before)) => "before"
+    :ordered(:after) | :compared(:ordered(:after)) => "after"
+    :ordered(:overlap) | :compared(:ordered(:overlap)) => "overlap"
     :linked => "linked"
     :full => "full"
     :unlinked => "unlinked"
     :stamped(stamps) => "stamped " + stamps.map(stamp => word_for(stamp)).join(" ")
+    :compared(:unknown) => "unknown"
+    :compared(:conflict) => "conflict"
     :invalid => "invalid"
   }
 }
@@ -138,7 +147,7 @@ pub spec fn name_count(answer: Answer) -> Int {
     :time(_, sources) => sources.used.size + sources.excluded.size + sources.silent.size
     :no_time(silent) => silent.size
     :unsynchronized | :passed(_) | :sleep(_) | :ordered(_) | :invalid => 0
-    :linked | :full | :unlinked | :stamped(_) => 0
+    :linked | :full | :unlinked | :stamped(_) | :compared(_) => 0
   }
 }
 

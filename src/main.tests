@@ -344,7 +344,7 @@ const first_link = "link a 20000000 20000100 1800000000000000 1800000000000040"
 const later_link = "link a 22000000 22000020 1800000001999990 1800000002000030"
 const other_link = "link b 500 520 1800000001000000 1800000001000040"
 
-test "gateways link their clocks and stamp their readings" {
+test "gateways link their clocks and stamp and compare their readings" {
   with_server(() => {
     // One link.
     expect ask(first_link) == "linked"
@@ -367,11 +367,17 @@ test "gateways link their clocks and stamp their readings" {
     // Two gateways.
     expect ask(other_link) == "linked"
     expect ask("stamp b 753") == "stamped 1800000001000231..1800000001000295"
+    expect ask("compare a 21000000 b 753") == "overlap"
+    expect ask("compare a 21000000 b 754") == "before"
+    expect ask("compare b 754 a 21000000") == "after"
+    expect ask("compare a 21000000 a 21000001") == "overlap"
 
     // A clock that lost a second.
     expect ask("link a 35000000 35000020 1800000016000000 1800000016000040") == "linked"
     expect ask("stamp a 21000000 28000000 35000010")
       == "stamped 1800000000999768..1800000001000231 conflict 1800000015999988..1800000016000052"
+    expect ask("compare a 28000000 nobody 5") == "conflict"
+    expect ask("compare nobody 5 a 28000000") == "unknown"
 
     // Bad requests.
     for request in ["link c 2 1 5 6", "link c 1 2 6 5", "link c.d 1 2 5 6", "unlink"] {
@@ -379,6 +385,7 @@ test "gateways link their clocks and stamp their readings" {
     }
 
     for readings in ["", " -1", " 5".repeat(17)] { expect ask("stamp a{readings}") == "invalid" }
+    expect ask("compare a 1 b") == "invalid"
     expect send("1 stamp b 753") == "1 pad 400\n"
 
     // The limit on names.
@@ -420,12 +427,14 @@ test "links outlast an outage, but not a restart" {
 
     wait_until_uptime(4s)
     expect ask("stamp a 20000050") == "unsynchronized"
+    expect ask("compare a 20000050 b 753") == "unsynchronized"
     expect ask("stamp a") == "invalid"
     expect ask(other_link) == "linked"
     expect ask("unlink gone") == "unlinked"
 
     wait_until_uptime(6s)
     expect ask("stamp a 20000050") == "stamped 1799999999999948..1800000000000092"
+    expect ask("compare a 20000050 b 753") == "before"
     expect ask("stamp gone 9") == "stamped unknown"
 
     send_sigterm()
@@ -438,6 +447,74 @@ test "a stamp goes by the drift and the reach that the operator states" {
   with_server(heard_once(drift_ppm: 1000, max_age_ms: 2000), () => {
     expect ask("link a 0 0 5000 5000") == "linked"
     expect ask("stamp a 2000000 2000001") == "stamped 2002999..2007002 unknown"
+  })
+}
+
+type Rate = Int where -200 <= it <= 200
+type Gap = Int where 0 <= it <= 2000
+
+// A caller's clock, which showed 0 at the true time `zero` and gains `rate` µs a second.
+data Gateway { name: Text, zero: Int, rate: Rate }
+
+fn Gateway.reading_at(self, truth: Int) -> Int { (truth - @zero) * 1_000_000 / (1_000_000 - @rate) }
+
+// A scene's caller only hears a reply long after it was sent. Taking the round trip to be instant
+// gives the tightest link that's true.
+fn Gateway.link(self) {
+  reading = @reading_at(true_time())
+  told = ask_time(@name)
+  expect ask("link {@name} {reading} {reading} {told.earliest} {told.latest}", @name) == "linked"
+}
+
+fn Gateway.check_stamp(self, truth: Int) {
+  words = ask("stamp {@name} {@reading_at(truth)}", @name)
+    .replace("..", " ")
+    .words()
+    .map(word => word.to_int())
+  [none, some(earliest), some(latest)] = words[..] else panic("no range was given")
+  expect earliest <= truth <= latest
+}
+
+test "gateways that drift and link at once get true stamps, and never the wrong order" (
+  rates: [Rate; 2],
+  stray: Stray,
+  pauses: Pauses,
+  gap: Gap,
+) {
+  offset = "\"offset_us\":{stray}"
+  with_server(three_clocks(offset, offset, offset), () => {
+    begun = true_time()
+    gateways = List.filled_by(2, i => Gateway {
+      name: "g{i}",
+      zero: begun - (i + 9) * 1_000_000,
+      rate: rates[i],
+    })
+
+    _ = tasks.map(gateways, gateway => {
+      for pause in pauses {
+        gateway.link()
+        gateway.check_stamp(true_time())
+        _ = tasks.sleep(pause * 1ms)
+      }
+    })
+
+    for truth in [begun - 5_000_000, begun + 150_000, true_time() + 5_000_000] {
+      for gateway in gateways { gateway.check_stamp(truth) }
+      first = "g0 {gateways[0].reading_at(truth)}"
+      expect ask("compare {first} g1 {gateways[1].reading_at(truth + gap)}") is "before" | "overlap"
+      expect ask("compare {first} g1 {gateways[1].reading_at(truth - gap)}") is "after" | "overlap"
+      expect ask("compare {first} g1 {gateways[1].reading_at(truth + 10_000)}") == "before"
+    }
+  })
+}
+
+test "a false link changes no other name's stamps, and no answer about the present" {
+  with_server(() => {
+    expect ask(other_link) == "linked"
+    expect ask("link liar 500 520 {true_time() + 9_000_000} {true_time() + 9_000_000}") == "linked"
+    expect ask("stamp b 753") == "stamped 1800000001000231..1800000001000295"
+    expect ask_time().sources == "used=a,b,c excluded= silent="
+    expect ask("passed {true_time()}") == "no"
   })
 }
 

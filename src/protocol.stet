@@ -3,7 +3,7 @@
 import ./grammar
 import ./link { Link }
 import ./range { Instant, Order, Range }
-import ./stamping { Stamp }
+import ./stamping { Comparison, Stamp }
 
 pub const max_request_size = 1200
 
@@ -23,6 +23,9 @@ fn is_name(word: Str) -> Bool {
 // The readings of a caller's clock that one request may have stamped.
 pub type Readings = List<Instant> where 1 <= it.size <= 16
 
+// Something that happened when the caller's clock with this name showed `reading`.
+pub data Event { name: Name, reading: Instant }
+
 // `invalid` is a known command with the wrong arguments.
 pub type Question =
   | now
@@ -32,6 +35,7 @@ pub type Question =
   | link(Name, Link)
   | unlink(Name)
   | stamp(Name, Readings)
+  | compare(Event, Event)
   | invalid
 
 // `size` is the whole datagram's, which has at least a space and `now` after the ID.
@@ -50,6 +54,7 @@ pub type Answer =
   | full
   | unlinked
   | stamped(List<Stamp>)
+  | compared(Comparison)
   | invalid
 
 // Returns none for a datagram that gets no reply. No reply's second word is a command, so two
@@ -75,6 +80,7 @@ pub fn parse_request(datagram: [u8]) -> Request? {
     "link" => parse_link(arguments)
     "unlink" => parse_unlink(arguments)
     "stamp" => parse_stamp(arguments)
+    "compare" => parse_compare(arguments)
     else => return none
   }
 
@@ -108,6 +114,15 @@ fn parse_stamp(arguments: [Str]) -> Question? {
   var readings = List<Instant>()
   for word in arguments[1..] { readings.push(try parse_instant(word)) }
   :stamp(try parse_name(name), try Readings.of(readings))
+}
+
+fn parse_compare(arguments: [Str]) -> Question? {
+  [a, b, c, d] = arguments else return none
+  :compare(try parse_event(a, b), try parse_event(c, d))
+}
+
+fn parse_event(name: Str, reading: Str) -> Event? {
+  Event { name: try parse_name(name), reading: try parse_instant(reading) }
 }
 
 fn parse_name(word: Str) -> Name? {
@@ -145,11 +160,13 @@ fn format_reply(id: Str, answer: Answer) -> Text {
     :passed(false) => "{id} no\n"
     :sleep(micros) => "{id} sleep {micros}\n"
     :unsynchronized => "{id} unsynchronized\n"
-    :ordered(order) => "{id} {order.name}\n"
+    :ordered(order) | :compared(:ordered(order)) => "{id} {order.name}\n"
     :linked => "{id} linked\n"
     :full => "{id} full\n"
     :unlinked => "{id} unlinked\n"
     :stamped(stamps) => "{id} stamped {stamps.map(format_stamp).join(" ")}\n"
+    :compared(:unknown) => "{id} unknown\n"
+    :compared(:conflict) => "{id} conflict\n"
     :invalid => "{id} invalid\n"
   }
 }

@@ -66,6 +66,13 @@ test "stamp takes a name and 1 to 16 readings" {
   expect question("7 stamp {arguments}") == :invalid
 }
 
+test "compare takes two names, each with a reading" {
+  expect question("7 compare a 2 b 1")
+    == :compare(Event { name: "a", reading: 2 }, Event { name: "b", reading: 1 })
+  arguments = each("", "a 1 b", "a 1 b 2 3", "a.b 1 b 2", "a 1 b.c 2", "a -1 b 2", "a 1 b b")
+  expect question("7 compare {arguments}") == :invalid
+}
+
 test "anything else isn't a request" {
   expect question(each("", "7", "order 1 2 3 4", "7 ORDER 1 2 3 4", "é order 1 2 3 4")) is none
   expect parse_request([0xff, ' ', 'o', 'r', 'd', 'e', 'r']) is none

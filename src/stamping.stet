@@ -3,9 +3,11 @@ must only panic explicitly
 
 import ./estimate { Limits }
 import ./link { Link }
-import ./range { End, Instant, Range }
+import ./range { End, Instant, Order, Range }
 
 pub type Stamp = range(Range) | unknown | conflict
+
+pub type Comparison = ordered(Order) | unknown | conflict
 
 // Returns the range that all the links which count for `reading` allow.
 pub fn stamp(links: [Link], reading: Instant, limits: Limits) -> Stamp {
@@ -21,4 +23,12 @@ pub fn stamp(links: [Link], reading: Instant, limits: Limits) -> Stamp {
   if earliest > latest { return :conflict }
   if Instant.of(earliest) is none or Instant.of(latest) is none { return :unknown }
   :range(Range { earliest, latest })
+}
+
+pub table compare(first: Stamp, second: Stamp) -> Comparison {
+  :range(a) | :range(b) => :ordered(a.order(b))
+  :unknown  | _         => :unknown
+  :conflict | _         => :conflict
+  _         | :unknown  => :unknown
+  _         | :conflict => :conflict
 }

@@ -43,6 +43,13 @@ test "the longest round trip and the largest drift don't overflow" {
   expect stamp([link], each(0, last_instant), widest) == :unknown
 }
 
+test "a comparison that lacks a range goes by the first stamp that has none" {
+  other = each(between(1, 2), Stamp.unknown, Stamp.conflict)
+  expect compare(:unknown, other) == :unknown and compare(:conflict, other) == :conflict
+  expect compare(between(1, 2), :unknown) == :unknown
+  expect compare(between(1, 2), :conflict) == :conflict
+}
+
 // The rule for a stamp, written out slowly from README.md's words.
 fn model_stamp(links: [Link], reading: Int, drift: Int, max_age_us: Int) -> Stamp {
   var firsts = List<i128>(), lasts = List<i128>()
