@@ -3,7 +3,8 @@
 A UDP time server that answers with the earliest and the latest that the time could be. It polls
 several simulated reference clocks, widens each sample as it ages, and spans every instant that at
 most `max_faulty` of them contradict. Unless a majority of the clocks agree on one of those
-instants, it says that it's unsynchronized.
+instants, it says that it's unsynchronized. It also turns readings of a caller's own clock into
+ranges, so that an event can be stamped with the time at which it happened.
 
 ## Running it
 
@@ -38,27 +39,74 @@ A request is one datagram of words, and its reply is one line. Times are microse
 | `ID passed T` | `ID yes` or `ID no` | Whether T has definitely passed. `no` only means that it isn't certain |
 | `ID wait T` | `ID sleep MICROS` | How long to wait until T has definitely passed, or 0 if it has |
 | `ID order E1 L1 E2 L2` | `ID before`, `ID after` or `ID overlap` | Where the first range is, compared with the second |
+| `ID link NAME SENT RECEIVED EARLIEST LATEST` | `ID linked` or `ID full` | The caller's clock read SENT before a `now` was sent, and RECEIVED after its reply came with that range |
+| `ID stamp NAME X…` | `ID stamped STAMP…` | When that clock showed each of 1 to 16 readings: `EARLIEST..LATEST`, `unknown` or `conflict` |
+| `ID compare NAME1 X1 NAME2 X2` | As for `order`, or `ID unknown` or `ID conflict` | What `order` says of the two stamps, even on one clock, or else the first stamp that has no range |
+| `ID unlink NAME` | `ID unlinked` | Forgets the name and its links, if there are any |
 
-- Without enough agreement, `passed` and `wait` get `ID unsynchronized`, and `now` gets
-  `ID unsynchronized silent=…`. Wrong arguments get `ID invalid`.
+- Without enough agreement, `passed`, `wait`, `stamp` and `compare` get `ID unsynchronized`, and
+  `now` gets `ID unsynchronized silent=…`. `link` and `unlink` still work, and links are kept.
+- Wrong arguments get `ID invalid`, before any other answer, and change nothing. That includes a
+  SENT after its RECEIVED, and an EARLIEST after its LATEST.
 - An ID is 1 to 32 letters, digits, dashes or underscores. Use a new one for each request, so that a
   late reply isn't taken for a fresh one. If no reply comes, ask again.
 - A reply is at most three times the size of its request, and one that wouldn't fit is replaced by
   `ID pad 400`. So pad requests with spaces to 400 bytes, which is always enough. A request may have
   up to 1,200.
 - **A range is for the moment at which the server answered,** somewhere between your sending and
-  your receiving. For an event at another moment, widen it by the time between them, counting the
-  whole round trip. `yes` and `sleep` are safe however late they arrive.
+  your receiving. For an event at another moment, use `stamp`. `yes` and `sleep` are safe however
+  late they arrive.
 - Nothing is authenticated, so use it on a network that you trust.
+
+## Stamping events by your own clock
+
+A gateway's routine is this:
+
+1. **Choose a NAME** for your monotonic clock. It's formed like an ID, and has nothing to do with
+   the reference clocks' names. **Take a new one whenever that clock restarts,** as at a reboot, or
+   stops, as in a suspend. Otherwise old links count for new readings, and a stamp can be wrong with
+   no warning.
+2. **Link it.** Read the clock (SENT), ask `now`, read the clock again (RECEIVED), and send `link`
+   with both readings and the range. Readings are whole microseconds, rounded down, with the same
+   limits as times. If `now` gives no range, try again later. Go on linking, say once a second, and
+   at least once every `max_age_ms`.
+3. **Read the clock at each event,** and keep the reading. That needs no request.
+4. **Ask `stamp` or `compare`,** best after the next link, which may narrow the stamp. If you're
+   told `unsynchronized`, keep the readings and ask later. A restart of the server forgets all
+   links, so after `unknown`, link again, or send your old links again for older events.
+5. **`unlink` a name** once its events are stamped, including one from before your clock restarted.
+   The server keeps 64 names at most, and a link for a further one gets `full` and changes nothing.
+
+[examples/gateway.py](examples/gateway.py) does that for three orders, of which the first two come
+together. With the server running as above:
+
+    $ examples/gateway.py 127.0.0.1 9123
+    order 1: 1799483190980144..1799483190980677
+    order 2: 1799483190980199..1799483190980732
+    order 3: 1799483191030330..1799483191030883
+    order 1 against 2: overlap
+    order 1 against 3: before
+
+How a reading X is stamped:
+
+- The server takes your word for each link, and keeps the 4,096 of each name that arrived last.
+  Repeating a kept link changes nothing, so retries are safe.
+- A link counts if X is from `max_age_ms` before its SENT to `max_age_ms` after its RECEIVED,
+  inclusive, so a bad link spoils only the readings near it. How long ago it arrived doesn't matter.
+- It allows from EARLIEST + (X − RECEIVED − 1) to LATEST + (X − SENT + 1). Each end then moves
+  outward by `max_drift_ppm` of the size of its bracket, rounded up to a microsecond.
+- The stamp is the range that all the links that count allow. If they share no instant, it's
+  `conflict`, which means that a link was false or your clock broke the limit on drift. If no link
+  counts, or the stamp would reach outside the protocol's times, it's `unknown`.
 
 ## The config file
 
 | Field | Meaning |
 |-|-|
 | `max_faulty` | How many different clocks may be wrong within any stretch of `max_age_ms`, even if they take turns. It has to be less than half of them |
-| `max_drift_ppm` | How far a second on the server's monotonic clock, or a waiting caller's, may be from a true one, in µs. At most 100,000 |
+| `max_drift_ppm` | How far a second on the server's monotonic clock, or a caller's, may be from a true one, in µs. At most 100,000 |
 | `poll_ms` | The pause between one clock's samples, 1,000 by default |
-| `max_age_ms` | A clock counts as silent once its latest sample is older than this, 10,000 by default |
+| `max_age_ms` | A clock counts as silent once its latest sample is older than this, 10,000 by default. It's also how far a link reaches |
 | `clocks` | 1 to 32 clocks, each with a `name` and the `error_us` that it says it's within |
 
 A simulated clock reads the host's wall clock, which stands for the true time. It may have an

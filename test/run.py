@@ -5,11 +5,13 @@ import os
 import random
 import socket
 import subprocess
+import sys
 import time
 from concurrent.futures import ThreadPoolExecutor
 
 ADDRESS = ("127.0.0.1", int(os.environ["PORT"]))
 COMMAND = [os.environ["PROGRAM"], "--listen", "%s:%d" % ADDRESS, "--config", "clocks.json"]
+EXAMPLE = os.path.join(os.path.dirname(__file__), "..", "examples", "gateway.py")
 
 # The right clocks use up all of their stated error. The liars agree with each other.
 RIGHT = [f"right-{i:026}" for i in range(17)]
@@ -66,6 +68,17 @@ def check_waiting():
     assert int(ask("wait 253402300799999999")[1]) > 253402300799999999 - true_time()
 
 
+def check_example():
+    before = true_time()
+    command = [sys.executable, EXAMPLE, *map(str, ADDRESS)]
+    lines = subprocess.check_output(command, text=True, timeout=60).splitlines()
+    after = true_time()
+    for line in lines[:3]:
+        earliest, latest = map(int, line.split()[2].split(".."))
+        assert earliest <= after and before <= latest, lines
+    assert len(lines) == 5 and not any(line.endswith("after") for line in lines), lines
+
+
 def send_noise():
     rng = random.Random(1)
     with socket.socket(socket.AF_INET, socket.SOCK_DGRAM) as stranger:
@@ -92,6 +105,7 @@ try:
         widths = sorted(callers.map(check_time, range(10_000)))
     assert widths[len(widths) // 2] < 1000, widths[len(widths) // 2]
     check_waiting()
+    check_example()
     server.terminate()
     assert server.wait(timeout=10) == 0
 finally:
