@@ -68,6 +68,46 @@ def check_waiting():
     assert int(ask("wait 253402300799999999")[1]) > 253402300799999999 - true_time()
 
 
+def own_clock():
+    return time.monotonic_ns() // 1000
+
+
+def link(name):
+    sent = own_clock()
+    _, earliest, latest, *_ = ask("now")
+    assert ask(f"link {name} {sent} {own_clock()} {earliest} {latest}") == ["linked"]
+
+
+def check_pair(number):
+    """Two events 100 µs apart get true stamps, however much later they're asked about."""
+    name = f"gateway-{number % 16}"
+    link(name)
+    before, first, after = true_time(), own_clock(), true_time()
+    while (second := own_clock()) < first + 100:
+        pass
+    link(name)
+    earliest, latest = map(int, ask(f"stamp {name} {first}")[1].split(".."))
+    assert earliest <= after and before <= latest
+    assert ask(f"compare {name} {first} {name} {second}") in (["before"], ["overlap"])
+
+
+def check_every_name_full():
+    names = [f"{i:032}" for i in range(64)]
+    start = 253402300799000000
+    for name in names:
+        for n in range(start, start + 4096):
+            assert ask(f"link {name} {n} {n} {n} {n}") == ["linked"]
+    assert ask("link late 1 2 3 4") == ["full"]
+
+    # All 4,096 links count for each of the 16 readings.
+    readings = range(start + 4195, start + 4211)
+    stamps = [f"{reading - 2}..{reading + 2}" for reading in readings]
+    for name in names:
+        assert ask(f"stamp {name} {' '.join(map(str, readings))}") == ["stamped", *stamps]
+    assert ask(f"compare {names[0]} {start} {names[63]} {start + 5}") == ["before"]
+    check_time(None)
+
+
 def check_example():
     before = true_time()
     command = [sys.executable, EXAMPLE, *map(str, ADDRESS)]
@@ -106,6 +146,11 @@ try:
     assert widths[len(widths) // 2] < 1000, widths[len(widths) // 2]
     check_waiting()
     check_example()
+    with ThreadPoolExecutor(16) as gateways:
+        list(gateways.map(check_pair, range(2000)))
+    for number in range(16):
+        assert ask(f"unlink gateway-{number}") == ["unlinked"]
+    check_every_name_full()
     server.terminate()
     assert server.wait(timeout=10) == 0
 finally:
