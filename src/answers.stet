@@ -68,6 +68,7 @@ pub fn answer(question: Question, config: Config, samples: [Sample?], now: Tick)
 
   // This is what lets a reply fit its padding.
   claim grammar.name_count(result) <= config.clocks.size
+  claim if result is :stamped(stamps) { stamps.size <= 16 }
 
   // A clock that the majority contradicts is named as excluded, and not as used.
   claim if result is :time(_, sources) {

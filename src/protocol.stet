@@ -111,9 +111,18 @@ fn parse_unlink(arguments: [Str]) -> Question? {
 
 fn parse_stamp(arguments: [Str]) -> Question? {
   [name, ..] = arguments else return none
-  var readings = List<Instant>()
-  for word in arguments[1..] { readings.push(try parse_instant(word)) }
-  :stamp(try parse_name(name), try Readings.of(readings))
+  :stamp(try parse_name(name), try Readings.of(try parse_instants(arguments[1..])))
+}
+
+fn parse_instants(words: [Str]) -> List<Instant>? {
+  claim (result is not none) == every word in words { grammar.is_instant(word) }
+  claim if result is some(instants) {
+    instants.size == words.size and every i, word in words { instants[i] == grammar.number(word) }
+  }
+
+  var instants = List<Instant>()
+  for word in words { instants.push(try parse_instant(word)) }
+  instants
 }
 
 fn parse_compare(arguments: [Str]) -> Question? {

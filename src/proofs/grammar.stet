@@ -13,3 +13,9 @@ proof fn list_is_short(names: [Name]) {
 
   if names.size > 0 { list_is_short(names[..names.size - 1]) }
 }
+
+proof fn stamps_are_short(stamps: [Stamp]) {
+  claim stamps.map(stamp => word_for(stamp)).join(" ").size <= 43 * stamps.size
+
+  if stamps.size > 0 { stamps_are_short(stamps[..stamps.size - 1]) }
+}
