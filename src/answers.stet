@@ -7,11 +7,12 @@ import ./estimate {
 }
 import ./grammar
 import ./keeping { Links }
+import ./link { Occasion }
 import ./passing { has_passed, is_long_enough, wait_until_passed }
 import ./protocol { Answer, Name, Question, Sources }
 import ./range { FineTime, fine }
 import ./sample { Sample, Tick }
-import ./stamping { compare, stamp }
+import ./stamping { Comparison, compare, is_stamp, links_hold, stamp }
 
 // `samples` has the latest sample of each of the config's clocks.
 pub fn answer(question: Question, config: Config, samples: [Sample?], now: Tick) -> Answer {
@@ -19,7 +20,7 @@ pub fn answer(question: Question, config: Config, samples: [Sample?], now: Tick)
 
   spec limits = config.limits()
 
-  // While the limits hold, nothing that a caller is told is false.
+  // While the limits hold, nothing that a caller is told about the present is false.
   claim every truth: FineTime {
     if limits_hold(samples, limits, now, truth) {
       is_true(result, question, truth, config.max_drift_ppm)
@@ -90,6 +91,47 @@ pub fn answer(question: Question, config: Config, samples: [Sample?], now: Tick)
     }
   }
 
+  // Links change only as a request asks, and a caller is told what became of its own.
+  claim before Links.add(name, link) { question == :link(name, link) }
+  claim before Links.forget(name) { question == :unlink(name) }
+  claim if question is :link(_, _) {
+    last Links.add returned is_kept and is_kept == (result is :linked)
+  }
+
+  claim if question is :unlink(_) { Links.forget called }
+
+  // No other answer looks at any link.
+  claim before Links.kept(_) { question is :stamp(_, _) | :compare(_, _) }
+
+  // Each reading gets the stamp that its name's links give, which is true while they hold.
+  claim if question is :stamp(name, readings) and result is :stamped(stamps) {
+    any Links.kept(asked) returned links {
+      asked == name and stamps.size == readings.size and every i, reading in readings {
+        is_stamp(stamps[i], links, reading, limits) and every event: Occasion {
+          if links_hold(links, reading, limits, event) { stamps[i].is_true(event.truth) }
+        }
+      }
+    }
+  }
+
+  // A comparison is of those same stamps. While the links hold, it's never the wrong way round.
+  claim if question is :compare(first, second) and result is :compared(outcome) {
+    any Links.kept(one) returned mine {
+      any Links.kept(other) returned theirs {
+        one == first.name
+          and other == second.name
+          and outcome
+            == compare(stamp(mine, first.reading, limits), stamp(theirs, second.reading, limits))
+          and every a: Occasion, b: Occasion {
+            if links_hold(mine, first.reading, limits, a)
+                and links_hold(theirs, second.reading, limits, b) {
+              is_right_order(outcome, a.truth, b.truth)
+            }
+          }
+      }
+    }
+  }
+
   found = estimate.estimate(samples, config.limits(), now)
   proof each_has_one_standing(found.standings)
   match question {
@@ -136,6 +178,15 @@ spec fn is_true(answer: Answer, question: Question, truth: FineTime, drift: Int)
     :sleep(micros) => question is :wait(instant) and is_long_enough(micros, truth, instant, drift)
     :passed(false) | :no_time(_) | :unsynchronized | :ordered(_) | :invalid => true
     :linked | :full | :unlinked | :stamped(_) | :compared(_) => true
+  }
+}
+
+spec fn is_right_order(outcome: Comparison, first: FineTime, second: FineTime) -> Bool {
+  match outcome {
+    :ordered(:before) => first.picos < second.picos
+    :ordered(:after) => first.picos > second.picos
+    :ordered(:overlap) | :unknown => true
+    :conflict => false
   }
 }
 

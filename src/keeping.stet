@@ -13,11 +13,35 @@ pub shared port Links = Book { add, forget, kept }
 
 // Each name's links are in the order that they arrived.
 pub type Book { by_name: Map<Name, List<Link>> }
+  claim @by_name.size <= 64
+  claim every _, links in @by_name { 1 <= links.size <= 4096 }
 
-pub fn Book.new() -> Book { Book { by_name: Map() } }
+spec fn Book.links_of(self, name: Name) -> [Link] {
+  if @by_name.get(name) is some(links) { links } else { [] }
+}
+
+pub fn Book.new() -> Book {
+  claim result.by_name.is_empty()
+
+  Book { by_name: Map() }
+}
 
 // Returns false if there's no room for another name.
 fn Book.add(edit self, name: Name, link: Link) -> Bool {
+  spec had = (old self).links_of(name)
+
+  claim result == (had.size > 0 or old @by_name.size < 64)
+
+  // A refusal or a repeat changes nothing. A new link comes last, and the last 4,096 are kept.
+  claim if not result or had.has(link) { @by_name == old @by_name }
+  claim if result and not had.has(link) {
+    @links_of(name) == had[max(had.size - 4095, 0)..] + [link]
+  }
+
+  claim every other: Name {
+    other == name or @by_name.get(other) == (old @by_name).get(other)
+  }
+
   if not @by_name.has(name) and @by_name.size >= max_names { return false }
   edit links = @by_name.get_or_insert(name, [])
   if links.has(link) { return true }
@@ -26,6 +50,17 @@ fn Book.add(edit self, name: Name, link: Link) -> Bool {
   true
 }
 
-fn Book.forget(edit self, name: Name) { @by_name.swap_remove(name) }
+fn Book.forget(edit self, name: Name) {
+  claim not @by_name.has(name)
+  claim every other: Name {
+    other == name or @by_name.get(other) == (old @by_name).get(other)
+  }
 
-fn Book.kept(self, name: Name) -> List<Link> { @by_name.get(name) else [] }
+  @by_name.swap_remove(name)
+}
+
+fn Book.kept(self, name: Name) -> List<Link> {
+  claim result == @links_of(name)
+
+  @by_name.get(name) else []
+}

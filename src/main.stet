@@ -17,6 +17,10 @@ claim never uses Udp.reply except [handle_datagram]
 
 claim never uses Samples.record except [polling.poll_clock]
 
+// Links change only while a datagram is answered.
+claim never uses Links except [answers.answer]
+claim never uses answers.answer except [handle_datagram]
+
 // Requests are answered, and clocks are polled, by the config that was read from the file.
 claim before handle_datagram(_, config, _) { is_from_file(config) }
 claim before polling.poll_clock(config, _, _) { is_from_file(config) }
@@ -83,6 +87,10 @@ fn handle_datagram(socket: net.Socket, config: Config, datagram: Datagram) {
       and last polling.current_tick returned tick
       and tick == now
   }
+
+  // Answering can change the links, so it's done once, and only for the datagram's own question.
+  claim answers.answer.calls.size <= 1
+  claim before answers.answer(question, _, _, _) { grammar.asks(datagram.bytes, question) }
 
   claim before polling.current_tick() { Samples.latest returned _ }
 
