@@ -101,12 +101,6 @@ pub proof fn order_is_ignored(
   require every link in others { some_links.has(link) }
   claim stamp(some_links, reading, limits) == stamp(others, reading, limits)
 
-  prove every instant: Int {
-    all_allow(some_links, reading, limits, instant) == all_allow(others, reading, limits, instant)
-  }
-
-  prove is_stamp(stamp(others, reading, limits), some_links, reading, limits)
-
   only_one_stamp(
     stamp(some_links, reading, limits),
     stamp(others, reading, limits),
