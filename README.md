@@ -133,13 +133,26 @@ Beyond the limits, the server can give a wrong answer with no warning.
 - The answer goes by the `max_faulty`, `max_drift_ppm` and `max_age_ms` that were read from the
   config. A sample is widened as far as that drift calls for, rounded out to whole microseconds.
 - The server is synchronized exactly when a majority of the clocks support an instant that at most
-  `max_faulty` contradict. Otherwise `now`, `passed` and `wait` are all told that it isn't.
+  `max_faulty` contradict. Otherwise `now`, `passed`, `wait`, `stamp` and `compare` are all told
+  that it isn't.
 - The range is the narrowest that has every instant which so few contradict. `passed` says `yes`
   exactly when T is before all of those, and `wait` gives the shortest wait that's safe for them
   all.
 - `silent=` names the clocks with no fresh sample, `used=` those that support such an instant, and
   `excluded=` the rest. A clock that more than half of the clocks contradict is excluded.
 - Two ranges are put in order exactly when they share no instant, and never the wrong way round.
+
+**Proved of stamps,** from the kept links to the answer:
+
+- Each stamp is exactly what the rule above gives for its own name's links, in whatever order they
+  came. No request but `stamp` and `compare` reads a link for its answer.
+- If the links that count are true, and the caller's clock keeps within `max_drift_ppm`, a stamp's
+  range contains the true time of its event, there's no `conflict`, and `compare` is never the wrong
+  way round. Nothing checks that a link is true, and one that came from a wrong range may not be.
+- `compare` says what `order` does of the two stamps, so it never orders two that overlap.
+- A link is stored before `linked` is sent, and `full` is sent just when its name would be the 65th.
+  Each name keeps the last 4,096, and a repeat or a refusal changes nothing. Links change only by a
+  valid `link` or `unlink`, and only for its own name. No arithmetic on them overflows.
 
 **Proved from a datagram's bytes to those of its reply,** against the protocol as
 [src/grammar.stet](src/grammar.stet) states it:
@@ -156,10 +169,11 @@ asked until after it answered, and is stored for that clock alone. No reading, w
 or wait overflows, whatever the config says.
 
 **Only tested:** reading the config's JSON, that every clock is polled and goes on being polled
-every `poll_ms`, the simulated clocks, the loop that hands each datagram on, the limit of 1,200
-bytes, and the exit codes. So no proof says that a simulated clock is right, or that the limits
-hold. A test with generated clocks checks the whole server against the true time, and test/run.py
-runs the built server with 32 clocks, 15 of them lying, and 16 callers at once.
+every `poll_ms`, the simulated clocks, the loop that hands each datagram on, that all requests share
+one store of links which lasts until the server stops, the limit of 1,200 bytes, and the exit codes.
+So no proof says that a simulated clock is right, or that the limits hold. Tests with generated
+clocks and gateways check the whole server against the true time. test/run.py runs the built server
+with 32 clocks, 15 of them lying, 16 callers at once, every name full, and the example gateway.
 
 **Checked at run time:** that the config is valid, or else the server doesn't start. Also that
 there's a place for each clock's sample, and that the monotonic clock doesn't run backward. The
