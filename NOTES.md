@@ -2,7 +2,11 @@
 
 ## Open questions about the spec
 
-None.
+- **Is it all right that a long list of names needs a request of 1,200 bytes?** The ticket wants the
+  whole list for a request of 400, but rule 6 allows that request 1,200 bytes of reply, and a list
+  can take 3,366. With the example gateway's names, 29 are already too many. I kept rule 6: a list
+  that doesn't fit gets `ID pad 1200`, and a request of that size always gets all of it in one
+  reply. Answering at 400 would let a forged request bring its victim over eight times its size.
 
 ## Rules that must always hold
 
@@ -20,6 +24,9 @@ None.
 8. A stamp's range depends only on that name's kept links, in whatever order they came. No link
    changes another name's stamps, or what `now`, `passed` and `wait` say.
 9. Once I'm told `linked`, every later request sees that link while it's kept.
+10. A list of names has each kept name exactly once, with its own TIME, and has no other name. It's
+    never paged or cut short.
+11. Asking for the list changes nothing.
 
 ## Other rules
 
@@ -50,6 +57,8 @@ None.
   that share no instant are a `conflict` wherever they lie.
 - A link is a repeat if its name and its four numbers are those of a kept one. One that comes again
   after it was dropped or unlinked is new, so a late copy can bring an unlinked name back.
+- A name's TIME is only what its links say. So a false link that's far in the future makes a dead
+  name look live for as long as that link is kept.
 - A name never expires, and belongs to nobody: any caller may link to it or unlink it.
 - No caller is limited, so a flood of requests crowds out other callers' datagrams. Polling goes on.
 - A datagram gets no reply if it's too long, isn't UTF-8, or has a bad ID or an unknown command.
