@@ -4,12 +4,13 @@
 must only panic explicitly
 
 import ./link { Link }
-import ./protocol { Name }
+import ./protocol { KeptName, Name }
+import ./range { Instant }
 
 const max_names = 64
 const max_links = 4096
 
-pub shared port Links = Book { add, forget, kept }
+pub shared port Links = Book { add, forget, kept, names }
 
 // Each name's links are in the order that they arrived.
 pub type Book { by_name: Map<Name, List<Link>> }
@@ -63,4 +64,17 @@ fn Book.kept(self, name: Name) -> List<Link> {
   claim result == @links_of(name)
 
   @by_name.get(name) else []
+}
+
+// Returns every kept name, with the smallest time first.
+fn Book.names(self) -> List<KeptName> {
+  @by_name
+    .map((name, links) => KeptName { name, time: greatest_latest(links) })
+    .sorted_by(kept => (kept.time, kept.name[..]))
+}
+
+fn greatest_latest(links: [Link]) -> Instant {
+  var greatest: Instant = 0
+  for link in links { greatest = max(greatest, link.latest) }
+  greatest
 }

@@ -26,6 +26,38 @@ test "links that differ in any one number are both kept" {
   expect book.kept("a") == [first, second]
 }
 
+test "a name's time is the greatest LATEST of its links, wherever that one came" {
+  var book = Book.new()
+  greatest = each(0..3)
+  for i in 0..3 {
+    latest = if i == greatest { 253_402_300_799_999_999 } else { 50 }
+    expect book.add("a", Link { sent: i, received: 60, earliest: 10 + i, latest })
+  }
+
+  expect book.names() == [KeptName { name: "a", time: 253_402_300_799_999_999 }]
+}
+
+test "names go by their times as numbers, and then by their bytes" {
+  var book = Book.new()
+  for name in ["a", "_", "a-", "A", "9", "10", "-"] { expect book.add(name, nth_link(9)) }
+  expect book.add("--", nth_link(10)) and book.add("z", nth_link(0))
+  expect book.names().map(kept => kept.name).join(" ") == "z - 10 9 A _ a a- --"
+}
+
+// Lists the names by trying each time in turn.
+fn names_in(model: [(Text, Link)]) -> List<KeptName> {
+  var names = List<KeptName>()
+  for time in 0..64 {
+    for name in model.filter(entry => entry.1.latest == time).map(entry => entry.0).sorted() {
+      if not model.any(entry => entry.0 == name and entry.1.latest > time) {
+        names.push(KeptName { name, time })
+      }
+    }
+  }
+
+  names
+}
+
 type Few = Int where 0 <= it <= 3
 type Step = add(name: Few, link: Few) | forget(name: Few)
 
@@ -49,6 +81,7 @@ test "a book that's nearly full agrees with a plain list" (steps: List<Step>) {
       }
     }
 
+    expect book.names() == names_in(model)
     for name in ["0", "1", "2", "3", "other-0", "other-61"] {
       expect book.kept(name) == model.filter(entry => entry.0 == name).map(entry => entry.1)
     }

@@ -43,6 +43,9 @@ pub data Request { id: Name, question: Question, size: Size } where size >= id.s
 
 pub data Sources { used: List<Name>, excluded: List<Name>, silent: List<Name> }
 
+// A name that has links, and the greatest `latest` among them.
+pub data KeptName { name: Name, time: Instant }
+
 pub type Answer =
   | time(Range, Sources)
   | no_time(silent: List<Name>)
