@@ -43,9 +43,11 @@ A request is one datagram of words, and its reply is one line. Times are microse
 | `ID stamp NAME X…` | `ID stamped STAMP…` | When that clock showed each of 1 to 16 readings: `EARLIEST..LATEST`, `unknown` or `conflict` |
 | `ID compare NAME1 X1 NAME2 X2` | As for `order`, or `ID unknown` or `ID conflict` | What `order` says of the two stamps, even on one clock, or else the first stamp that has no range |
 | `ID unlink NAME` | `ID unlinked` | Forgets the name and its links, if there are any |
+| `ID names` | `ID kept NAME=TIME…` | Every kept name, if any, with the greatest LATEST among its kept links. The smallest TIME comes first, and ties go by the names' bytes |
 
 - Without enough agreement, `passed`, `wait`, `stamp` and `compare` get `ID unsynchronized`, and
-  `now` gets `ID unsynchronized silent=…`. `link` and `unlink` still work, and links are kept.
+  `now` gets `ID unsynchronized silent=…`. `link`, `unlink` and `names` still work, and links are
+  kept.
 - Wrong arguments get `ID invalid`, before any other answer, and change nothing. That includes a
   SENT after its RECEIVED, and an EARLIEST after its LATEST.
 - An ID is 1 to 32 letters, digits, dashes or underscores. Use a new one for each request, so that a

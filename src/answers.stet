@@ -53,6 +53,7 @@ pub fn answer(question: Question, config: Config, samples: [Sample?], now: Tick)
     :unlink(_) => result is :unlinked
     :stamp(_, _) => result is :unsynchronized | :stamped(_)
     :compare(_, _) => result is :unsynchronized | :compared(_)
+    :names => result is :kept(_)
     :invalid => result is :invalid
   }
 
@@ -167,6 +168,7 @@ pub fn answer(question: Question, config: Config, samples: [Sample?], now: Tick)
         )
       )
     }
+    :names => :kept(Links.names())
     :invalid => :invalid
   }
 }
@@ -177,7 +179,7 @@ spec fn is_true(answer: Answer, question: Question, truth: FineTime, drift: Int)
     :passed(true) => question is :passed(instant) and truth.picos > fine(instant).picos
     :sleep(micros) => question is :wait(instant) and is_long_enough(micros, truth, instant, drift)
     :passed(false) | :no_time(_) | :unsynchronized | :ordered(_) | :invalid => true
-    :linked | :full | :unlinked | :stamped(_) | :compared(_) => true
+    :linked | :full | :unlinked | :stamped(_) | :compared(_) | :kept(_) => true
   }
 }
 

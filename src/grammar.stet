@@ -2,7 +2,7 @@
 // shares no function or constant with them, so that one slip can't change both.
 part proofs/grammar
 
-import ./protocol { Answer, Name, Question }
+import ./protocol { Answer, KeptName, Name, Question }
 import ./stamping { Stamp }
 
 pub spec fn is_id(word: [u8]) -> Bool {
@@ -18,6 +18,7 @@ spec fn is_command(word: [u8]) -> Bool {
     or word == "unlink"
     or word == "stamp"
     or word == "compare"
+    or word == "names"
 }
 
 pub spec fn is_request(datagram: [u8]) -> Bool {
@@ -42,7 +43,7 @@ spec fn has_right_arguments(words: [[u8]]) -> Bool {
     [_, command, name, _, ..] if command == "stamp" => is_id(name)
       and words.size <= 3 + 16
       and every word in words[3..] { is_instant(word) }
-    [_, command] => command == "now"
+    [_, command] => command == "now" or command == "names"
     [_, command, word] => ((command == "passed" or command == "wait") and is_instant(word))
       or (command == "unlink" and is_id(word))
     [_, command, a, b, c, d] => (command == "order" and is_range(a, b) and is_range(c, d))
@@ -82,6 +83,7 @@ pub spec fn asks(datagram: [u8], question: Question) -> Bool {
       and first.reading == number(words[3])
       and second.name.bytes == words[4]
       and second.reading == number(words[5])
+    :names => words[1] == "names"
     :invalid => false
   }
 }
@@ -94,6 +96,10 @@ pub spec fn word_for(stamp: Stamp) -> [u8] {
     :unknown => "unknown"
     :conflict => "conflict"
   }
+}
+
+spec fn entry_for(kept: KeptName) -> [u8] {
+  " " + kept.name.bytes + "=" + signed_decimal(kept.time)
 }
 
 // What follows the ID in a reply.
@@ -122,6 +128,7 @@ spec fn words_for(answer: Answer) -> [u8] {
     :stamped(stamps) => "stamped " + stamps.map(stamp => word_for(stamp)).join(" ")
     :compared(:unknown) => "unknown"
     :compared(:conflict) => "conflict"
+    :kept(names) => "kept" + names.map(kept => entry_for(kept)).join("")
     :invalid => "invalid"
   }
 }
@@ -147,7 +154,7 @@ pub spec fn name_count(answer: Answer) -> Int {
     :time(_, sources) => sources.used.size + sources.excluded.size + sources.silent.size
     :no_time(silent) => silent.size
     :unsynchronized | :passed(_) | :sleep(_) | :ordered(_) | :invalid => 0
-    :linked | :full | :unlinked | :stamped(_) | :compared(_) => 0
+    :linked | :full | :unlinked | :stamped(_) | :compared(_) | :kept(_) => 0
   }
 }
 

@@ -535,6 +535,83 @@ test "when callers ask together for more names than there are, just 64 get one" 
   })
 }
 
+test "a caller lists the names, and unlinks a dead one to make room" {
+  with_server(() => {
+    // Nothing kept.
+    expect ask("names") == "kept"
+    expect ask("names a") == "invalid" and ask("names 1 2") == "invalid"
+    expect ask("stamp ghost 5") == "stamped unknown" and ask("link bad 2 1 5 6") == "invalid"
+    expect ask("names") == "kept"
+
+    // The oldest first.
+    for request in [first_link, other_link, "link z 100 100 0 900"] {
+      expect ask(request) == "linked"
+    }
+
+    expect ask("names") == "kept z=900 a=1800000000000040 b=1800000001000040"
+
+    // A new link, and an old one.
+    for request in [later_link, "link a 5000000 5000020 1799999985000000 1799999985000040"] {
+      expect ask(request) == "linked"
+      expect ask("names") == "kept z=900 b=1800000001000040 a=1800000002000030"
+    }
+
+    expect ask("stamp a 21000000") == "stamped 1800000000999768..1800000001000231"
+
+    // Ties, and unlinking.
+    for name in ["g9", "g10", "_x", "Z"] { expect ask("link {name} 1 1 900 900") == "linked" }
+    expect ask("unlink a") == "unlinked"
+    expect ask("names") == "kept Z=900 _x=900 g10=900 g9=900 z=900 b=1800000001000040"
+
+    // A dropped link no longer counts.
+    for name in ["Z", "_x", "g10", "g9", "z", "b"] { expect ask("unlink {name}") == "unlinked" }
+    expect ask("link d 1 1 9000 9000") == "linked"
+    for i in 1..=4095 { expect ask("link d {i} {i} {i} {i}") == "linked" }
+    expect ask("names") == "kept d=9000"
+    expect ask("link d 4096 4096 4096 4096") == "linked"
+    expect ask("names") == "kept d=4096"
+
+    // Recovering from `full`.
+    for i in 1..=63 { expect ask("link n{i} 1 1 {i} {i}") == "linked" }
+    expect ask("link late 1 1 5000 5000") == "full"
+    n2_to_n63 = List.filled_by(62, i => "n{i + 2}={i + 2}").join(" ")
+    expect ask("names") == "kept n1=1 {n2_to_n63} d=4096"
+    expect ask("unlink n1") == "unlinked"
+    expect ask("link late 1 1 5000 5000") == "linked"
+    expect ask("names") == "kept {n2_to_n63} d=4096 late=5000"
+  })
+}
+
+test "the names are listed in an outage, and a restart leaves none" {
+  clock = Reference { name: "only", error_us: 100, faults: [Fault { effect: :silent }] }
+  with_server(json.encode(Config { max_faulty: 0, max_drift_ppm: 200, clocks: [clock] }), () => {
+    expect ask("now") == "unsynchronized silent=only"
+    expect ask("link a 1 2 30 40") == "linked"
+    expect ask("names") == "kept a=40"
+
+    send_sigterm()
+    start([])
+    expect ask("names") == "kept"
+  })
+}
+
+test "callers who link, list and unlink together each see their own changes" {
+  with_server(() => {
+    expect ask("link stays 1 1 99 99") == "linked"
+    _ = tasks.map_index(8, i => {
+      client = "client-{i}"
+      _ = tasks.sleep(i * 50ms)
+      expect ask("link n{i} 1 1 {i} {i}", client) == "linked"
+      listed = ask("names", client)
+      expect listed.count(" n{i}={i} ") == 1 and listed.ends_with(" stays=99")
+      expect ask("unlink n{i}", client) == "unlinked"
+      expect not ask("names", client).contains(" n{i}=")
+    })
+
+    expect ask("names") == "kept stays=99"
+  })
+}
+
 test "a request that's too small for its reply is asked for padding" {
   with_server(() => { expect send("x now") == "x pad 400\n" })
 }

@@ -36,6 +36,7 @@ pub type Question =
   | unlink(Name)
   | stamp(Name, Readings)
   | compare(Event, Event)
+  | names
   | invalid
 
 // `size` is the whole datagram's, which has at least a space and `now` after the ID.
@@ -58,6 +59,7 @@ pub type Answer =
   | unlinked
   | stamped(List<Stamp>)
   | compared(Comparison)
+  | kept(List<KeptName>)
   | invalid
 
 // Returns none for a datagram that gets no reply. No reply's second word is a command, so two
@@ -84,6 +86,7 @@ pub fn parse_request(datagram: [u8]) -> Request? {
     "unlink" => parse_unlink(arguments)
     "stamp" => parse_stamp(arguments)
     "compare" => parse_compare(arguments)
+    "names" => if arguments.is_empty() { Question.names } else { none }
     else => return none
   }
 
@@ -179,6 +182,7 @@ fn format_reply(id: Str, answer: Answer) -> Text {
     :stamped(stamps) => "{id} stamped {stamps.map(format_stamp).join(" ")}\n"
     :compared(:unknown) => "{id} unknown\n"
     :compared(:conflict) => "{id} conflict\n"
+    :kept(names) => "{id} kept{names.map(format_kept_name).join("")}\n"
     :invalid => "{id} invalid\n"
   }
 }
@@ -187,6 +191,8 @@ fn format_sources(sources: Sources) -> Text {
   Sources { used, excluded, silent } = sources
   "used={used.join(",")} excluded={excluded.join(",")} silent={silent.join(",")}"
 }
+
+fn format_kept_name(kept: KeptName) -> Text { " {kept.name}={kept.time}" }
 
 fn format_stamp(stamp: Stamp) -> Text {
   match stamp {

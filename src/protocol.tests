@@ -73,6 +73,11 @@ test "compare takes two names, each with a reading" {
   expect question("7 compare {arguments}") == :invalid
 }
 
+test "names takes no argument" {
+  expect question("7 names") == :names
+  expect question("7 names {each("a", "1 2", "a 1", "a 1 2 3", "a 1 2 3 4")}") == :invalid
+}
+
 test "anything else isn't a request" {
   expect question(each("", "7", "order 1 2 3 4", "7 ORDER 1 2 3 4", "é order 1 2 3 4")) is none
   expect parse_request([0xff, ' ', 'o', 'r', 'd', 'e', 'r']) is none
