@@ -53,8 +53,11 @@ A request is one datagram of words, and its reply is one line. Times are microse
 - An ID is 1 to 32 letters, digits, dashes or underscores. Use a new one for each request, so that a
   late reply isn't taken for a fresh one. If no reply comes, ask again.
 - A reply is at most three times the size of its request, and one that wouldn't fit is replaced by
-  `ID pad 400`. So pad requests with spaces to 400 bytes, which is always enough. A request may have
-  up to 1,200.
+  `ID pad 400`. So pad requests with spaces to 400 bytes, which is always enough except for `names`.
+  A request may have up to 1,200.
+- **Pad `names` to 1,200 bytes,** which is always enough, and have room for a reply of 3,366. The
+  list is never cut short. If it doesn't fit, and 400 wouldn't be enough, you get `ID pad 1200`. A
+  long list may cross a network in IP fragments, so the path has to let those through.
 - **A range is for the moment at which the server answered,** somewhere between your sending and
   your receiving. For an event at another moment, use `stamp`. `yes` and `sleep` are safe however
   late they arrive.

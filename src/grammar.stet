@@ -137,7 +137,9 @@ pub spec fn line_for(id: [u8], answer: Answer) -> [u8] { id + " " + words_for(an
 
 // The reply to a request of `size` bytes.
 pub spec fn reply_for(id: [u8], size: Int, answer: Answer) -> [u8] {
-  if line_for(id, answer).size <= 3 * size { line_for(id, answer) } else { id + " pad 400\n" }
+  line = line_for(id, answer)
+  if line.size <= 3 * size { return line }
+  if line.size <= 3 * 400 { id + " pad 400\n" } else { id + " pad 1200\n" }
 }
 
 // No reply is a request, so two servers can't be tricked into answering each other forever.
@@ -147,6 +149,7 @@ pub proof fn reply_is_no_request(id: [u8], size: Int, answer: Answer) {
 
   second_word_begins_rest(id, words_for(answer) + "\n")
   second_word_begins_rest(id, "pad 400\n")
+  second_word_begins_rest(id, "pad 1200\n")
 }
 
 pub spec fn name_count(answer: Answer) -> Int {

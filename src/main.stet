@@ -72,10 +72,11 @@ fn handle_datagram(socket: net.Socket, config: Config, datagram: Datagram) {
     }
   }
 
-  // A request that's padded to 400 bytes always gets the answer itself.
+  // A request that's padded to 400 bytes, or to 1,200 for `names`, always gets the answer itself.
   claim before Udp.reply(_, _, bytes) {
-    datagram.bytes.size < 400 or any answers.answer(_, _, _, _) returned answer {
-      bytes == grammar.line_for(datagram.bytes.word_list()[0], answer)
+    any answers.answer(question, _, _, _) returned answer {
+      datagram.bytes.size < (if question is :names { 1200 } else { 400 })
+        or bytes == grammar.line_for(datagram.bytes.word_list()[0], answer)
     }
   }
 

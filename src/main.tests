@@ -582,6 +582,19 @@ test "a caller lists the names, and unlinks a dead one to make room" {
   })
 }
 
+test "the longest list comes whole, but only for a request that's a third of its size" {
+  with_server(() => {
+    (id, last) = ("i".repeat(32), 253_402_300_799_999_999)
+    names = List.filled_by(64, i => i.zero_pad(32))
+    for name in names { expect ask("link {name} 1 1 1 {last}") == "linked" }
+
+    whole = "{id} kept {names.map(name => "{name}={last}").join(" ")}\n"
+    expect whole.size == 3 * 1122
+    for size in [38, 400, 1121] { expect send("{id} names".pad_end(size)) == "{id} pad 1200\n" }
+    for size in [1122, 1200] { expect send("{id} names".pad_end(size)) == whole }
+  })
+}
+
 test "the names are listed in an outage, and a restart leaves none" {
   clock = Reference { name: "only", error_us: 100, faults: [Fault { effect: :silent }] }
   with_server(json.encode(Config { max_faulty: 0, max_drift_ppm: 200, clocks: [clock] }), () => {

@@ -10,7 +10,8 @@ pub const max_request_size = 1200
 // A sender's address can be forged, so a reply is at most this many times as large as its request.
 const max_amplification = 3
 
-// A request that's padded with spaces to this size has room for any reply.
+// A request that's padded with spaces to this size has room for any reply but a long list of names.
+// That takes up to 3,366 bytes, so a request of `max_request_size` has room for it.
 const padded_size = 400
 
 // A request's ID or a clock's name. Neither can hold a character that has a meaning in a reply.
@@ -162,7 +163,10 @@ pub fn Request.reply(self, answer: Answer) -> Text {
   claim result.bytes == grammar.reply_for(@id, @size, answer)
 
   line = format_reply(@id, answer)
-  if line.size <= max_amplification * @size { line } else { "{@id} pad {padded_size}\n" }
+  if line.size <= max_amplification * @size { return line }
+
+  enough = if line.size <= max_amplification * padded_size { padded_size } else { max_request_size }
+  "{@id} pad {enough}\n"
 }
 
 fn format_reply(id: Str, answer: Answer) -> Text {

@@ -98,7 +98,7 @@ test "a reply may be three times the size of its request, and no more" {
   expect reply_to("7 now  ", :sleep(1_234_567_890_123)) == "7 pad 400\n"
 }
 
-test "a padded request has room for the longest reply" {
+test "a padded request has room for the longest time reply" {
   name = "x".repeat(32)
   range = Range { earliest: -(1 << 60), latest: -(1 << 60) }
   sources = Sources { used: List.filled(config.max_clocks, name), excluded: [], silent: [] }
@@ -111,6 +111,16 @@ test "the longest stamp request fits in 400 bytes, and has room for its reply" {
   stamps = List.filled(16, Stamp.range(Range { earliest: last, latest: last }))
   expect request.size <= 400
   expect reply_to(request, :stamped(stamps)) == "{name} stamped{" {last}..{last}".repeat(16)}\n"
+}
+
+test "a list of 1,200 bytes needs a request of 400, and a longer one asks for 1,200" {
+  names = List.filled(34, KeptName { name: "x".repeat(32), time: 0 })
+  listed = "kept{" {"x".repeat(32)}=0".repeat(34)}\n"
+  expect "1234 {listed}".size == 1200
+  expect reply_to("1234 names".pad_end(400), :kept(names)) == "1234 {listed}"
+  expect reply_to("1234 names".pad_end(each(10, 399)), :kept(names)) == "1234 pad 400\n"
+  expect reply_to("12345 names".pad_end(each(11, 400)), :kept(names)) == "12345 pad 1200\n"
+  expect reply_to("12345 names".pad_end(401), :kept(names)) == "12345 {listed}"
 }
 
 test "the shortest of the other requests need no padding" {
