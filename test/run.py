@@ -32,18 +32,18 @@ def true_time():
     return time.time_ns() // 1000
 
 
-def ask(request):
+def ask(request, size=400):
     """Returns the reply's words after its ID. A lost datagram is sent again."""
     with socket.socket(socket.AF_INET, socket.SOCK_DGRAM) as client:
         client.settimeout(1)
         client.connect(ADDRESS)
         for _ in range(10):
-            client.send(f"{'i' * 32} {request}".ljust(400).encode())
+            client.send(f"{'i' * 32} {request}".ljust(size).encode())
             try:
-                reply = client.recv(2000)
+                reply = client.recv(65_536)
             except socket.timeout:
                 continue
-            assert len(reply) <= 1200 and reply.startswith(b"i" * 32), reply
+            assert len(reply) <= 3 * size and reply.startswith(b"i" * 32), reply
             return reply.decode().split()[1:]
     raise AssertionError(f"no reply to {request}")
 
@@ -98,6 +98,10 @@ def check_every_name_full():
         for n in range(start, start + 4096):
             assert ask(f"link {name} {n} {n} {n} {n}") == ["linked"]
     assert ask("link late 1 2 3 4") == ["full"]
+
+    # This is the longest list that there can be.
+    assert ask("names") == ["pad", "1200"]
+    assert ask("names", 1200) == ["kept", *(f"{name}={start + 4095}" for name in names)]
 
     # All 4,096 links count for each of the 16 readings.
     readings = range(start + 4195, start + 4211)
