@@ -81,9 +81,14 @@ A gateway's routine is this:
    links, so after `unknown`, link again, or send your old links again for older events.
 5. **`unlink` a name** once its events are stamped, including one from before your clock restarted.
    The server keeps 64 names at most, and a link for a further one gets `full` and changes nothing.
+6. **After `full`, list the names and unlink the dead ones,** and then send your link again. Ask
+   `names`, padded to 1,200 bytes. A name's TIME is about when its gateway last asked for the time,
+   so one that's far behind your `now` was probably left by a crash. Unlinking a live name loses its
+   links, so leave a wide margin: nobody gets a range to link while the server is unsynchronized,
+   and after that every name looks as old as the outage was long.
 
 [examples/gateway.py](examples/gateway.py) does that for three orders, of which the first two come
-together. With the server running as above:
+together. It takes a name for dead after ten minutes. With the server running as above:
 
     $ examples/gateway.py 127.0.0.1 9123
     order 1: 1799483190980144..1799483190980677

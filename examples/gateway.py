@@ -9,6 +9,10 @@ import time
 # The name has to be new whenever the clock restarts. Taking one for each run makes sure of that.
 NAME = f"gateway-{secrets.token_hex(8)}"
 
+# A name that hasn't linked for this many µs is taken for dead. Live gateways can't link during an
+# outage, so this has to be longer than any outage that they sit out.
+DEAD_AFTER = 10 * 60 * 1_000_000
+
 server = socket.socket(socket.AF_INET, socket.SOCK_DGRAM)
 server.connect((sys.argv[1], int(sys.argv[2])))
 server.settimeout(0.5)
@@ -19,19 +23,27 @@ def read_clock():
     return time.monotonic_ns() // 1000
 
 
-def ask(request):
+def ask(request, size=400):
     """Returns the words that follow the reply's ID. Every request is safe to send again."""
     for _ in range(10):
         request_id = str(next(ids))
-        server.send(f"{request_id} {request}".ljust(400).encode())
+        server.send(f"{request_id} {request}".ljust(size).encode())
         try:
             while True:
-                reply_id, *words = server.recv(1200).decode().split()
+                reply_id, *words = server.recv(3 * size).decode().split()
                 if reply_id == request_id:  # Anything else is a late reply to an earlier request.
                     return words
         except socket.timeout:
             continue
     sys.exit("the server doesn't answer")
+
+
+def unlink_dead_names(now):
+    _, *entries = ask("names", 1200)  # 400 bytes would be too few for a long list.
+    for entry in entries:
+        name, last_linked = entry.split("=")
+        if now - int(last_linked) > DEAD_AFTER:
+            ask(f"unlink {name}")
 
 
 def link():
@@ -40,8 +52,11 @@ def link():
     received = read_clock()
     if kind != "time":
         return  # The server is unsynchronized. Other links may still reach these events.
-    if ask(f"link {NAME} {sent} {received} {words[0]} {words[1]}") == ["full"]:
-        sys.exit("the server has no room for another name")
+    request = f"link {NAME} {sent} {received} {words[0]} {words[1]}"
+    if ask(request) == ["full"]:
+        unlink_dead_names(now=int(words[0]))
+        if ask(request) == ["full"]:
+            sys.exit("the server has no room for another name, and no name is dead")
 
 
 try:
