@@ -71,6 +71,7 @@ pub fn answer(question: Question, config: Config, samples: [Sample?], now: Tick)
   // This is what lets a reply fit its padding.
   claim grammar.name_count(result) <= config.clocks.size
   claim if result is :stamped(stamps) { stamps.size <= 16 }
+  claim if result is :kept(names) { names.size <= 64 }
 
   // A clock that the majority contradicts is named as excluded, and not as used.
   claim if result is :time(_, sources) {
@@ -103,6 +104,10 @@ pub fn answer(question: Question, config: Config, samples: [Sample?], now: Tick)
 
   // No other answer looks at any link.
   claim before Links.kept(_) { question is :stamp(_, _) | :compare(_, _) }
+  claim before Links.names() { question is :names }
+
+  // A list of names is the book's own, whole and in its order.
+  claim if result is :kept(names) { last Links.names returned listed and listed == names }
 
   // Each reading gets the stamp that its name's links give, which is true while they hold.
   claim if question is :stamp(name, readings) and result is :stamped(stamps) {

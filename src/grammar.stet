@@ -162,10 +162,12 @@ pub spec fn name_count(answer: Answer) -> Int {
 }
 
 // A request of 400 bytes has room for any answer that names at most 32 clocks, or has 16 stamps.
+// A list of 64 kept names needs one of 1,200.
 pub proof fn padding_is_enough(id: [u8], answer: Answer) {
   require is_id(id), name_count(answer) <= 32
   require answer is not :stamped(stamps) or stamps.size <= 16
-  claim line_for(id, answer).size <= 3 * 400
+  require answer is not :kept(names) or names.size <= 64
+  claim line_for(id, answer).size <= if answer is :kept(_) { 3 * 1200 } else { 3 * 400 }
 
   // The names take at most 32 * 33 bytes, which leaves 144 for the ID, the range and the labels.
   if answer is :time(_, sources) {
@@ -176,4 +178,5 @@ pub proof fn padding_is_enough(id: [u8], answer: Answer) {
 
   if answer is :no_time(silent) { list_is_short(silent) }
   if answer is :stamped(stamps) { stamps_are_short(stamps) }
+  if answer is :kept(names) { entries_are_short(names) }
 }

@@ -10,6 +10,8 @@ import ./range { Instant }
 const max_names = 64
 const max_links = 4096
 
+type KeptNames = List<KeptName> where it.size <= max_names
+
 pub shared port Links = Book { add, forget, kept, names }
 
 // Each name's links are in the order that they arrived.
@@ -67,14 +69,42 @@ fn Book.kept(self, name: Name) -> List<Link> {
 }
 
 // Returns every kept name, with the smallest time first.
-fn Book.names(self) -> List<KeptName> {
+fn Book.names(self) -> KeptNames {
+  // Each kept name is there exactly once, with its own time, and no other name is.
+  claim result.size == @by_name.size
+  claim every name: Name { result.any(kept => kept.name == name) == @by_name.has(name) }
+  claim every i in 0..result.size {
+    every j in 0..i { result[j].name != result[i].name }
+  }
+
+  claim every kept in result { is_time_of(kept.time, @links_of(kept.name)) }
+
+  claim every i in 0..result.size {
+    every j in 0..i { goes_before(result[j], result[i]) }
+  }
+
   @by_name
     .map((name, links) => KeptName { name, time: greatest_latest(links) })
     .sorted_by(kept => (kept.time, kept.name[..]))
 }
 
+spec fn is_time_of(time: Int, links: [Link]) -> Bool {
+  (any link in links { link.latest == time }) and every link in links { link.latest <= time }
+}
+
+spec fn goes_before(first: KeptName, second: KeptName) -> Bool {
+  first.time < second.time or (first.time == second.time and first.name.bytes < second.name.bytes)
+}
+
 fn greatest_latest(links: [Link]) -> Instant {
+  claim links.is_empty() or is_time_of(result, links)
+
   var greatest: Instant = 0
-  for link in links { greatest = max(greatest, link.latest) }
+  for at, link in links {
+    invariant if at == 0 { greatest == 0 } else { is_time_of(greatest, links[..at]) }
+
+    greatest = max(greatest, link.latest)
+  }
+
   greatest
 }

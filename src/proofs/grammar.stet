@@ -19,3 +19,9 @@ proof fn stamps_are_short(stamps: [Stamp]) {
 
   if stamps.size > 0 { stamps_are_short(stamps[..stamps.size - 1]) }
 }
+
+proof fn entries_are_short(names: [KeptName]) {
+  claim names.map(kept => entry_for(kept)).join("").size <= 54 * names.size
+
+  if names.size > 0 { entries_are_short(names[..names.size - 1]) }
+}
