@@ -155,7 +155,7 @@ Beyond the limits, the server can give a wrong answer with no warning.
 **Proved of stamps,** from the kept links to the answer:
 
 - Each stamp is exactly what the rule above gives for its own name's links, in whatever order they
-  came. No request but `stamp` and `compare` reads a link for its answer.
+  came. No request but `stamp`, `compare` and `names` reads a link for its answer.
 - If the links that count are true, and the caller's clock keeps within `max_drift_ppm`, a stamp's
   range contains the true time of its event, there's no `conflict`, and `compare` is never the wrong
   way round. Nothing checks that a link is true, and one that came from a wrong range may not be.
@@ -164,6 +164,12 @@ Beyond the limits, the server can give a wrong answer with no warning.
   Each name keeps the last 4,096, and a repeat or a refusal changes nothing. Links change only by a
   valid `link` or `unlink`, and only for its own name. No arithmetic on them overflows.
 
+**Proved of `names`,** from the kept links to the answer:
+
+- The list has each kept name exactly once, with the greatest LATEST among its kept links, and has
+  no other name. It's in order of TIME, and then of the names' bytes.
+- It's answered whether or not the server is synchronized, and asking changes no link.
+
 **Proved from a datagram's bytes to those of its reply,** against the protocol as
 [src/grammar.stet](src/grammar.stet) states it:
 
@@ -171,7 +177,8 @@ Beyond the limits, the server can give a wrong answer with no warning.
   datagram. Only wrong arguments get `invalid`.
 - The reply goes to the sender, and has the request's own ID and the answer to its own question,
   from the samples and the monotonic clock as they were while it was handled. It asks for padding
-  only if that wouldn't fit, which never happens to a request of 400 bytes or more.
+  only if that wouldn't fit, which never happens to a request of 400 bytes or more, or for `names`
+  to one of 1,200. It asks for 400 whenever that would be enough.
 - A reply is at most three times the size of its request, and is never itself a request.
 
 **Proved of polling:** a sample holds what its clock reported, is timed from before the clock was
@@ -180,10 +187,11 @@ or wait overflows, whatever the config says.
 
 **Only tested:** reading the config's JSON, that every clock is polled and goes on being polled
 every `poll_ms`, the simulated clocks, the loop that hands each datagram on, that all requests share
-one store of links which lasts until the server stops, the limit of 1,200 bytes, and the exit codes.
-So no proof says that a simulated clock is right, or that the limits hold. Tests with generated
-clocks and gateways check the whole server against the true time. test/run.py runs the built server
-with 32 clocks, 15 of them lying, 16 callers at once, every name full, and the example gateway.
+one store of links which lasts until the server stops, the limit of 1,200 bytes, that the longest
+list takes 3,366, and the exit codes. So no proof says that a simulated clock is right, or that the
+limits hold. Tests with generated clocks and gateways check the whole server against the true time.
+test/run.py runs the built server with 32 clocks, 15 of them lying, 16 callers at once, every name
+full, and the example gateway, with its recovery from `full`.
 
 **Checked at run time:** that the config is valid, or else the server doesn't start. Also that
 there's a place for each clock's sample, and that the monotonic clock doesn't run backward. The
