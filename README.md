@@ -133,32 +133,34 @@ Beyond the limits, the server can give a wrong answer with no warning.
 
 **Proved while the limits hold,** from the stored samples to the answer:
 
-- The range contains the true time, and an instant that's said to have passed has. So has one that
-  you waited for as long as you were told, on a clock within the limit, however late you began.
-- A right clock with a fresh sample is named as used, and never as excluded. If most clocks are like
-  that, the server is synchronized.
+- The range contains the true time, and an instant that's said to have passed really has.
+- If you wait as long as `wait` says, on a clock within `max_drift_ppm`, the instant has passed,
+  however late you began.
+- Whenever `now` gives a range, each clock with a right sample in use is named as used, and never as
+  excluded. If more than half of the clocks have such a sample, the server is synchronized.
 
-**Proved whether they hold or not,** over the same stretch:
+**Proved whether they hold or not,** also from the stored samples to the answer. Here an instant is
+*possible* if at most `max_faulty` clocks contradict it.
 
 - The answer goes by the `max_faulty`, `max_drift_ppm` and `max_age_ms` that were read from the
   config. A sample is widened as far as that drift calls for, rounded out to whole microseconds.
-- The server is synchronized exactly when a majority of the clocks support an instant that at most
-  `max_faulty` contradict. Otherwise `now`, `passed`, `wait`, `stamp` and `compare` are all told
-  that it isn't.
-- The range is the narrowest that has every instant which so few contradict. `passed` says `yes`
-  exactly when T is before all of those, and `wait` gives the shortest wait that's safe for them
-  all.
-- `silent=` names the clocks with no fresh sample, `used=` those that support such an instant, and
-  `excluded=` the rest. A clock that more than half of the clocks contradict is excluded.
+- The server is synchronized exactly when more than half of all the clocks agree on a possible
+  instant. Otherwise `now`, `passed`, `wait`, `stamp` and `compare` all get `unsynchronized`.
+- The range runs from the first possible instant to the last. `passed` says `yes` exactly when T is
+  before the first, and `wait` gives the shortest wait that's safe for the whole range.
+- `silent=` names the clocks with no sample in use, `used=` those that support a possible instant,
+  and `excluded=` the rest. A clock that more than half of the clocks contradict is excluded.
 - Two ranges are put in order exactly when they share no instant, and never the wrong way round.
 
 **Proved of stamps,** from the kept links to the answer:
 
-- Each stamp is exactly what the rule above gives for its own name's links, in whatever order they
-  came. No request but `stamp`, `compare` and `names` reads a link for its answer.
-- If the links that count are true, and the caller's clock keeps within `max_drift_ppm`, a stamp's
-  range contains the true time of its event, there's no `conflict`, and `compare` is never the wrong
-  way round. Nothing checks that a link is true, and one that came from a wrong range may not be.
+- Each stamp is exactly what "How a reading X is stamped" gives for its own name's kept links, in
+  whatever order they came. No link changes what `now`, `passed`, `wait` or `order` says.
+- If the links that count are true, and your clock keeps within `max_drift_ppm`, a stamp's range
+  contains the true time of its event, there's no `conflict`, and `compare` is never the wrong way
+  round. A link is true if its range had the true time at some moment while your clock was between
+  SENT and RECEIVED. **Nothing checks that.** A link can be false if it came from a wrong range,
+  from before your clock restarted, or from another caller who used your name.
 - `compare` says what `order` does of the two stamps, so it never orders two that overlap.
 - A link is stored before `linked` is sent, and `full` is sent just when its name would be the 65th.
   Each name keeps the last 4,096, and a repeat or a refusal changes nothing. Links change only by a
@@ -167,7 +169,8 @@ Beyond the limits, the server can give a wrong answer with no warning.
 **Proved of `names`,** from the kept links to the answer:
 
 - The list has each kept name exactly once, with the greatest LATEST among its kept links, and has
-  no other name. It's in order of TIME, and then of the names' bytes.
+  no other name. It's in order of TIME, and then of the names' bytes. No proof says that a name
+  with an old TIME is dead.
 - It's answered whether or not the server is synchronized, and asking changes no link.
 
 **Proved from a datagram's bytes to those of its reply,** against the protocol as
@@ -176,9 +179,9 @@ Beyond the limits, the server can give a wrong answer with no warning.
 - The server tries to send one reply to each request that it handles, and none to any other
   datagram. Only wrong arguments get `invalid`.
 - The reply goes to the sender, and has the request's own ID and the answer to its own question,
-  from the samples and the monotonic clock as they were while it was handled. It asks for padding
-  only if that wouldn't fit, which never happens to a request of 400 bytes or more, or for `names`
-  to one of 1,200. It asks for 400 whenever that would be enough.
+  from the samples and the monotonic clock as they were while it was handled.
+- You're asked for padding only if the answer wouldn't fit, and for 1,200 bytes only if 400 are too
+  few. 1,200 are always enough for `names`, and 400 for any other request.
 - A reply is at most three times the size of its request, and is never itself a request.
 
 **Proved of polling:** a sample holds what its clock reported, is timed from before the clock was
@@ -194,6 +197,7 @@ test/run.py runs the built server with 32 clocks, 15 of them lying, 16 callers a
 full, and the example gateway, with its recovery from `full`.
 
 **Checked at run time:** that the config is valid, or else the server doesn't start. Also that
-there's a place for each clock's sample, and that the monotonic clock doesn't run backward. The
-proofs are about runs that pass those checks. A failed one drops the request, or in polling ends the
-server, and never gives a wrong answer.
+there's a place for each clock's sample, and that the monotonic clock never shows a time before a
+sample in use was taken. The proofs are about runs that pass those checks. A failed one drops the
+request, or in polling ends the server. A smaller step back of that clock isn't noticed, and counts
+as drift.
