@@ -10,7 +10,7 @@ All of it was on the built server, over loopback.
   apart from the code, at the ends of the protocol's times, of a link's reach and of the drift, and
   with many ties. Every reply matched.
 - 24 random configs of 1 to 32 clocks, with liars, silence, delay and no error or drift to spare.
-  Over 1.4 million `now`s, and the stamps and waits among them, agreed with the host's clock.
+  About 1.2 million ranges, and the stamps and waits among them, agreed with the host's clock.
 - Odd datagrams (empty, NULs, two lines, 1,200 and 1,201 bytes, huge or signed numbers), callers
   that vanish, and about 40 odd, extreme or cut-off configs, also through a link and a pipe.
 - 16 callers racing for 64 names, eight example gateways recovering from `full` at once, repeats, a
