@@ -2,11 +2,7 @@
 
 ## Open questions about the spec
 
-- **Is it all right that a long list of names needs a request of 1,200 bytes?** The ticket wants the
-  whole list for a request of 400, but rule 6 allows that request 1,200 bytes of reply, and a list
-  can take 3,366. With the example gateway's names, 29 are already too many. I kept rule 6: a list
-  that doesn't fit gets `ID pad 1200`, and a request of that size always gets all of it in one
-  reply. Answering at 400 would let a forged request bring its victim over eight times its size.
+None.
 
 ## Rules that must always hold
 
