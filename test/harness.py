@@ -1,6 +1,5 @@
 """What the example gateway's tests share. This isn't a script of its own."""
 import contextlib
-import itertools
 import json
 import os
 import socket
@@ -19,7 +18,6 @@ def udp_socket():
 class Server:
     def __init__(self, port):
         self.address = ("127.0.0.1", port)
-        self.ids = itertools.count()
 
     def exchange(self, datagram):
         """Returns the reply. A lost datagram is sent again."""
@@ -34,7 +32,7 @@ class Server:
 
     def ask(self, request):
         """Returns the reply's words after its ID."""
-        return self.exchange(f"{next(self.ids)} {request}".ljust(1200).encode()).decode().split()[1:]
+        return self.exchange(f"test {request}".ljust(1200).encode()).decode().split()[1:]
 
     def names(self):
         """Returns each kept name's TIME, the oldest first."""

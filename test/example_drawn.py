@@ -1,0 +1,244 @@
+#!/usr/bin/env python3
+"""Runs examples/gateway.py through drawn troubles, on a simulated clock and network.
+
+The built server keeps the links and works out the stamps. What depends on its clocks is made up
+here, so waiting costs nothing and a seed repeats its run.
+"""
+import contextlib
+import heapq
+import io
+import itertools
+import random
+import socket
+import sys
+import time
+from collections import namedtuple
+from unittest import mock
+
+from harness import EXAMPLE, HOUR, SECOND, fresh_server, printed_stamps, times_in
+
+START = 1_800_000_000 * SECOND
+TEN_MINUTES = 600 * SECOND
+
+with open(EXAMPLE) as source:
+    PROGRAM = compile(source.read(), EXAMPLE, "exec")
+
+# A request of the example's, with the words after its ID. `reply` is empty if there was none.
+Exchange = namedtuple("Exchange", "at request reply")
+
+
+class World:
+    """Stands in for the example's socket and clock, and runs what else happens meanwhile."""
+
+    def __init__(self, server, rng):
+        self.server, self.rng = server, rng
+        self.now = START
+        self.boot = START - HOUR  # when the example's clock showed 0
+        self.events, self.order = [], itertools.count()
+        self.inbox, self.timeout = [], None
+        self.log = []
+
+        # A case replaces some of these.
+        self.clock_error = lambda: 0
+        self.is_synchronized = lambda: True
+        self.is_lost = lambda: False
+        self.meddle = lambda request: None
+        self.forget_links()
+
+    def forget_links(self):
+        for name in self.server.names():
+            self.server.ask(f"unlink {name}")
+
+    def at(self, instant, action):
+        heapq.heappush(self.events, (instant, next(self.order), action))
+
+    def wait(self, seconds, until=lambda: False):
+        end = self.now + round(seconds * SECOND)
+        assert end < START + HOUR, "the example never ends"
+        while not until() and self.events and self.events[0][0] <= end:
+            self.now, _, action = heapq.heappop(self.events)
+            action()
+        if not until():
+            self.now = end
+
+    def answer(self, request):
+        if request[0] in ("now", "stamp", "compare") and not self.is_synchronized():
+            return ["unsynchronized", "silent=only"] if request == ["now"] else ["unsynchronized"]
+        if request == ["now"]:
+            told = self.now + self.clock_error()
+            return f"time {told - 100} {told + 100} used=only excluded= silent=".split()
+        return self.server.ask(" ".join(request))
+
+    def try_linking(self, name):
+        """Links another gateway, whose clock shows the true time, if it can get a range."""
+        kind, *words = self.answer(["now"])
+        if kind == "time":
+            self.server.ask(f"link {name} {self.now} {self.now} {words[0]} {words[1]}")
+
+    def connect(self, address):
+        pass
+
+    def settimeout(self, seconds):
+        assert seconds > 0
+        self.timeout = seconds
+
+    def send(self, datagram):
+        request_id, *request = datagram.decode().split()
+        self.meddle(request)
+        reply = [] if self.is_lost() else self.answer(request)
+        self.log.append(Exchange(self.now, request, reply))
+        if reply:
+            line = f"{request_id} {' '.join(reply)}\n".encode()
+            assert len(line) <= 3 * len(datagram), "the request needs more padding"
+            self.at(self.now + self.rng.randrange(20, 2000), lambda: self.inbox.append(line))
+
+    def recv(self, size):
+        self.wait(self.timeout, until=lambda: self.inbox)
+        if not self.inbox:
+            raise socket.timeout
+        return self.inbox.pop(0)[:size]
+
+    def run_example(self):
+        stdout, stderr = io.StringIO(), io.StringIO()
+        self.status = 0
+        fakes = {
+            "socket": mock.Mock(socket, socket=lambda *_: self, timeout=socket.timeout),
+            "time": mock.Mock(
+                time,
+                sleep=self.wait,
+                monotonic=lambda: (self.now - self.boot) / SECOND,
+                monotonic_ns=lambda: (self.now - self.boot) * 1000,
+            ),
+        }
+        with (
+            mock.patch.dict(sys.modules, fakes),
+            mock.patch.object(sys, "argv", [EXAMPLE, "127.0.0.1", "9123"]),
+            contextlib.redirect_stdout(stdout),
+            contextlib.redirect_stderr(stderr),
+        ):
+            try:
+                exec(PROGRAM, {"__name__": "__main__"})
+            except SystemExit as end:
+                if isinstance(end.code, str):
+                    print(end.code, file=sys.stderr)
+                self.status = 1 if isinstance(end.code, str) else end.code or 0
+        self.stdout, self.stderr = stdout.getvalue(), stderr.getvalue()
+
+    def asked(self, command):
+        return [exchange for exchange in self.log if exchange.request[0] == command]
+
+    def own_name(self):
+        return self.asked("link")[0].request[1]
+
+    def check_succeeded(self):
+        assert self.status == 0, "it should have succeeded"
+        readings = self.asked("stamp")[-1].request[2:]
+        for reading, (earliest, latest) in zip(readings, printed_stamps(self.stdout), strict=True):
+            assert earliest <= self.boot + int(reading) <= latest, "a stamp is false"
+        assert self.own_name() not in self.server.names(), "its name is still kept"
+
+    def check_failed(self, reason):
+        assert self.status == 1 and reason in self.stderr, f"it should have said: {reason}"
+
+
+def fill_with_gateways(world, is_cut_off):
+    """Links 64 names, of any age. Returns those that go on as the routine asks of a live one."""
+    rng = world.rng
+    ages = rng.choice([[0], [0, 590, 601], [613], [0, 590, 601, 613, 3600, 86_400]])
+    names = [f"n{i}" for i in range(64)]
+    for name in names:
+        last = START - rng.choice(ages) * SECOND - rng.randrange(3) * SECOND
+        assert world.server.ask(f"link {name} {last} {last} {last} {last}") == ["linked"]
+
+    def keep_linking(name, period):
+        if not is_cut_off():
+            world.try_linking(name)
+        world.at(world.now + period, lambda: keep_linking(name, period))
+
+    live = rng.sample(names, rng.choice([0, 8, 32, 61, 63, 64]))
+    for name in live:
+        period = rng.choice([2 * SECOND, rng.randrange(SECOND, 2 * SECOND)])
+        world.at(START + rng.randrange(period), lambda n=name, p=period: keep_linking(n, p))
+    return set(live)
+
+
+def check_recovery(world):
+    """Whatever makes names look old, it takes just the room that it needs, from dead ones."""
+    rng, server = world.rng, world.server
+    trouble = rng.choice("none ahead was-ahead outage blackout loss rivals leaver".split())
+    begins = START + rng.randrange(SECOND // 100, 4 * SECOND)
+    ends = begins + rng.randrange(SECOND, 4 * SECOND)
+
+    def is_blackout():
+        return trouble == "blackout" and begins <= world.now < ends
+
+    def is_ahead():
+        return trouble == "ahead" or trouble == "was-ahead" and world.now < begins
+
+    live = fill_with_gateways(world, is_cut_off=is_blackout)
+    dead = [name for name in server.names() if name not in live]
+    world.is_lost = lambda: is_blackout() or trouble == "loss" and rng.random() < 0.2
+    world.is_synchronized = lambda: not (trouble == "outage" and begins <= world.now < ends)
+    world.clock_error = lambda: HOUR if is_ahead() else 0
+    if trouble == "leaver" and dead:
+        world.at(begins, lambda: server.ask(f"unlink {dead[-1]}"))
+
+    def take_any_free_place(request):
+        if trouble == "rivals" and request[0] == "link" and rng.random() < 0.7:
+            world.try_linking(f"rival-{world.now}")
+
+    world.meddle = take_any_free_place
+    world.run_example()
+
+    # First the harm, and then the routine's rule.
+    unlinks = [e for e in world.asked("unlink") if e.request[1] != world.own_name() and e.reply]
+    gone = [exchange.request[1] for exchange in unlinks]
+    assert not live.intersection(gone), "a live gateway lost its links"
+    assert all(name in world.stderr.split() for name in gone), "it unlinked a name in silence"
+    heard = [exchange for exchange in world.log if exchange.reply]
+    for unlink in unlinks:
+        earlier = heard[: heard.index(unlink)]
+        last = [e for e in earlier if e.request[0] in ("link", "unlink", "names")][-1]
+        assert last.reply == ["full"], "it unlinked a name though it may have had room"
+
+    first, *later = [exchange for exchange in world.asked("names") if exchange.reply]
+    told = [int(exchange.reply[1]) for exchange in world.asked("now") if "time" in exchange.reply]
+    if all(told[0] - at <= TEN_MINUTES for at in times_in(first.reply).values()):
+        assert not gone and not later, "it watched, or unlinked, with no name old"
+        return world.check_failed("no room")
+    if trouble == "outage":
+        assert not gone, "it unlinked a name after an outage"
+        return world.check_failed("the server is unsynchronized")
+
+    (second,) = later
+    watch = [e.at for e in [first, *world.asked("now"), second] if first.at <= e.at <= second.at]
+    assert second.at - first.at >= 5 * SECOND, "it didn't watch for five seconds"
+    if trouble not in ("blackout", "loss"):
+        assert all(b - a <= SECOND for a, b in zip(watch, watch[1:])), "it didn't keep asking now"
+    old = {name: at for name, at in times_in(first.reply).items() if min(told) - at > TEN_MINUTES}
+    unchanged = [name for name, at in times_in(second.reply).items() if old.get(name) == at]
+    assert gone == unchanged[: len(gone)], "those aren't the oldest dead names"
+    if not any(exchange.reply == ["linked"] for exchange in world.asked("link")):
+        assert gone == unchanged, "it gave up with a dead name left"
+        world.check_failed("no room")
+    elif "ahead" not in trouble:  # Otherwise its links are as wrong as the clock.
+        world.check_succeeded()
+
+
+def passes(check, seed, server):
+    world = World(server, random.Random(seed))
+    try:
+        check(world)
+        return True
+    except Exception as failure:
+        print(f"{check.__name__} failed for seed {seed}: {failure!r}", file=sys.stderr)
+        for at, request, reply in world.log[-30:]:
+            print(f"  {at - START:>9} {' '.join(request)[:99]} -> {' '.join(reply)[:99]}")
+        return False
+
+
+CHECKS = {check_recovery: 300}
+
+with fresh_server() as built:
+    results = [all(passes(check, seed, built) for seed in range(n)) for check, n in CHECKS.items()]
+sys.exit(0 if all(results) else 1)
