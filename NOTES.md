@@ -23,6 +23,8 @@ None.
 10. A list of names has each kept name exactly once, with its own TIME, and has no other name. It's
     never paged or cut short.
 11. Asking for the list changes nothing.
+12. The example never unlinks another gateway's name whose TIME changed while it watched, and stops
+    unlinking once it has room.
 
 ## Other rules
 
@@ -58,5 +60,9 @@ None.
 - A name never expires, and belongs to nobody: any caller may link to it or unlink it.
 - No caller is limited, so a flood of requests crowds out other callers' datagrams. Polling goes on.
 - A datagram gets no reply if it's too long, isn't UTF-8, or has a bad ID or an unknown command.
+- The example takes a name for old only if it's over ten minutes behind the EARLIEST of every range
+  that it got, from the refused link's to the watch's last.
+- A `now` that's lost during the example's watch is asked again, and makes the watch that much
+  longer. Only `unsynchronized`, or five seconds with no answer, ends it.
 - The server saves nothing. It exits with 0 on SIGTERM, 2 for a bad option or config, and 1 if it
   can't listen.

@@ -73,22 +73,36 @@ A gateway's routine is this:
    no warning.
 2. **Link it.** Read the clock (SENT), ask `now`, read the clock again (RECEIVED), and send `link`
    with both readings and the range. Readings are whole microseconds, rounded down, with the same
-   limits as times. If `now` gives no range, try again later. Go on linking, say once a second, and
-   at least once every `max_age_ms`.
+   limits as times. If `now` gives no range, try again later. Go on linking, say once a second.
+   **Try at least every two seconds,** however large `max_age_ms` is, or others may take you for
+   dead. If `max_age_ms` is less than that, link at least once in each.
 3. **Read the clock at each event,** and keep the reading. That needs no request.
 4. **Ask `stamp` or `compare`,** best after the next link, which may narrow the stamp. If you're
    told `unsynchronized`, keep the readings and ask later. A restart of the server forgets all
    links, so after `unknown`, link again, or send your old links again for older events.
 5. **`unlink` a name** once its events are stamped, including one from before your clock restarted.
    The server keeps 64 names at most, and a link for a further one gets `full` and changes nothing.
-6. **After `full`, list the names and unlink the dead ones,** and then send your link again. Ask
-   `names`, padded to 1,200 bytes. A name's TIME is about when its gateway last asked for the time,
-   so one that's far behind your `now` was probably left by a crash. Unlinking a live name loses its
-   links, so leave a wide margin: nobody gets a range to link while the server is unsynchronized,
-   and after that every name looks as old as the outage was long.
+6. **After `full`, make room by unlinking a dead name.** A name's TIME is about when its gateway
+   last asked for the time. But after an outage, or while the clocks are ahead, a live name looks
+   old too, and unlinking it loses its links. So:
+   - Ask `names`, padded to 1,200 bytes. If no TIME is over ten minutes behind your `now`, send
+     your link once more, and stop if there's still no room.
+   - Otherwise watch for five seconds, asking `now` at least once a second, and list the names
+     again. Don't count time in which the server doesn't answer. If any `now` gets no range, unlink
+     nothing, say so, and stop.
+   - A name is dead only if it's over ten minutes old, and has the same TIME in both lists.
+   - Send your link again, as a place may have come free. While it gets `full`, unlink one dead
+     name, the oldest first, report which, and send the link again. Stop at `linked`.
 
-[examples/gateway.py](examples/gateway.py) does that for three orders, of which the first two come
-together. It takes a name for dead after ten minutes. With the server running as above:
+**No list can prove a name dead.** A live gateway can still lose its links if its name looks over
+ten minutes old, and none of its links raises its TIME between the two lists. That happens if it's
+paused or cut off, if its datagrams are lost, or if the server is unsynchronized just when it asks,
+between the watcher's `now`s. A link that arrives after the second list doesn't save it either, and
+is lost with the rest, as are those that arrive before a late copy of the `unlink`. And nothing
+makes another caller follow this routine. So keep your own links until their events are stamped.
+
+[examples/gateway.py](examples/gateway.py) follows the routine for three orders, of which the first
+two come together. With the server running as above:
 
     $ examples/gateway.py 127.0.0.1 9123
     order 1: 1799483190980144..1799483190980677
@@ -194,7 +208,10 @@ one store of links which lasts until the server stops, the limit of 1,200 bytes,
 list takes 3,366, and the exit codes. So no proof says that a simulated clock is right, or that the
 limits hold. Tests with generated clocks and gateways check the whole server against the true time.
 test/run.py runs the built server with 32 clocks, 15 of them lying, 16 callers at once, every name
-full, and the example gateway, with its recovery from `full`.
+full, and the example gateway.
+
+**Nothing is proved of the example gateway.** test/example.py runs it against the built server, and
+test/example_drawn.py runs it through drawn troubles on a simulated clock and network.
 
 **Checked at run time:** that the config is valid, or else the server doesn't start. Also that
 there's a place for each clock's sample, and that the monotonic clock never shows a time before a

@@ -9,9 +9,9 @@ import time
 # The name has to be new whenever the clock restarts. Taking one for each run makes sure of that.
 NAME = f"gateway-{secrets.token_hex(8)}"
 
-# A name that hasn't linked for this many µs is taken for dead. Live gateways can't link during an
-# outage, so this has to be longer than any outage that they sit out.
-DEAD_AFTER = 10 * 60 * 1_000_000
+# A name is old once its TIME is more than this many µs ago. That alone doesn't make it dead: after
+# an outage, or while the server's clocks are ahead, every name looks old.
+OLD_AFTER = 10 * 60 * 1_000_000
 
 server = socket.socket(socket.AF_INET, socket.SOCK_DGRAM)
 server.connect((sys.argv[1], int(sys.argv[2])))
@@ -38,12 +38,39 @@ def ask(request, size=400):
     sys.exit("the server doesn't answer")
 
 
-def unlink_dead_names(now):
+def list_names():
+    """Returns each kept name's TIME, the oldest first."""
     _, *entries = ask("names", 1200)  # 400 bytes would be too few for a long list.
-    for entry in entries:
-        name, last_linked = entry.split("=")
-        if now - int(last_linked) > DEAD_AFTER:
-            ask(f"unlink {name}")
+    return {name: int(last) for name, last in (entry.split("=") for entry in entries)}
+
+
+def find_dead_names(now):
+    """Returns the old names that don't link while we watch for five seconds, the oldest first."""
+    first = list_names()
+    if not any(now - last > OLD_AFTER for last in first.values()):
+        return []
+
+    # Only the pauses count. While our requests go unanswered, others' links may be lost too.
+    for _ in range(10):
+        time.sleep(0.5)
+        kind, *words = ask("now")
+        if kind != "time":
+            sys.exit("the server is unsynchronized, so live names can't be told from dead ones")
+        now = min(now, int(words[0]))  # The clocks may have been ahead, and recovered.
+
+    unchanged = [(name, last) for name, last in list_names().items() if first.get(name) == last]
+    return [name for name, last in unchanged if now - last > OLD_AFTER]
+
+
+def make_room(request, now):
+    """Sends a link that got `full` until it's kept, and unlinks no more names than that takes."""
+    dead = find_dead_names(now)
+    while ask(request) == ["full"]:  # This comes first, as a place may have come free meanwhile.
+        if not dead:
+            sys.exit("the server has no room for another name, and no name is dead")
+        name = dead.pop(0)
+        print(f"unlinking the dead name {name}", file=sys.stderr)
+        ask(f"unlink {name}")
 
 
 def link():
@@ -54,13 +81,11 @@ def link():
         return  # The server is unsynchronized. Other links may still reach these events.
     request = f"link {NAME} {sent} {received} {words[0]} {words[1]}"
     if ask(request) == ["full"]:
-        unlink_dead_names(now=int(words[0]))
-        if ask(request) == ["full"]:
-            sys.exit("the server has no room for another name, and no name is dead")
+        make_room(request, now=int(words[0]))
 
 
 try:
-    # A real gateway links all day, say once a second, and stamps each event after the next link.
+    # A real gateway links all day, at least every two seconds, and stamps after the next link.
     link()
     orders = []
     for pause in [0, 0, 0.05]:

@@ -123,28 +123,6 @@ def check_example():
     assert len(lines) == 5 and not any(line.endswith("after") for line in lines), lines
 
 
-def check_recovery():
-    """The example makes room by unlinking the dead names, and never a live one."""
-    now = true_time()
-    times = {f"gateway-{i:016x}": now - (64 - i) * 1_000_000 for i in range(64)}
-    for name, latest in times.items():
-        assert ask(f"link {name} 1 1 {latest} {latest}") == ["linked"]
-    command = [sys.executable, EXAMPLE, *map(str, ADDRESS)]
-    refused = subprocess.run(command, capture_output=True, text=True, timeout=60)
-    assert refused.returncode == 1 and "no room" in refused.stderr, refused
-    assert ask("names", 1200) == ["kept", *(f"{name}={times[name]}" for name in times)]
-
-    # Half of the names now go back an hour.
-    dead, live = list(times)[::2], list(times)[1::2]
-    for name in dead:
-        assert ask(f"unlink {name}") == ["unlinked"]
-        assert ask(f"link {name} 1 1 0 {now - 3_600_000_000}") == ["linked"]
-    check_example()
-    assert ask("names", 1200) == ["kept", *(f"{name}={times[name]}" for name in live)]
-    for name in live:
-        assert ask(f"unlink {name}") == ["unlinked"]
-
-
 def send_noise():
     rng = random.Random(1)
     with socket.socket(socket.AF_INET, socket.SOCK_DGRAM) as stranger:
@@ -172,7 +150,6 @@ try:
     assert widths[len(widths) // 2] < 1000, widths[len(widths) // 2]
     check_waiting()
     check_example()
-    check_recovery()
     with ThreadPoolExecutor(16) as gateways:
         list(gateways.map(check_pair, range(2000)))
     for number in range(16):
