@@ -37,6 +37,8 @@ class Relay:
     def __init__(self, server, meddle=lambda relay, words: None):
         self.server, self.meddle = server, meddle
         self.requests = []  # the words of each, after its ID
+        self.replies = []
+        self.deliver = lambda reply: [reply]  # what the caller gets in place of each reply
         self.socket = udp_socket()
         self.socket.bind(("127.0.0.1", 0))
         self.socket.settimeout(0.05)
@@ -59,7 +61,9 @@ class Relay:
                 datagram, sender = self.socket.recvfrom(65_536)
                 self.requests.append(datagram.decode().split()[1:])
                 self.meddle(self, self.requests[-1])
-                self.socket.sendto(self.server.exchange(datagram), sender)
+                self.replies.append(self.server.exchange(datagram))
+                for reply in self.deliver(self.replies[-1]):
+                    self.socket.sendto(reply, sender)
 
     def count(self, command):
         return sum(words[0] == command for words in self.requests)
@@ -189,6 +193,17 @@ def an_outage_during_the_watch_unlinks_nothing():
         time.sleep(1)
         check_failed(run_example(server.address[1]), "the server is unsynchronized")
         assert server.names() == old
+
+
+@case
+def another_runs_replies_dont_count():
+    with fresh_server() as server, Relay(server) as relay:
+        check_succeeded(run_example(relay.port), relay)
+        copies = relay.replies.copy()
+        time.sleep(1)
+        relay.requests.clear()
+        relay.deliver = lambda reply: [*copies, reply]
+        check_succeeded(run_example(relay.port), relay)
 
 
 def passes(check):
