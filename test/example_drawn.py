@@ -36,7 +36,7 @@ class World:
         self.boot = START - HOUR  # when the example's clock showed 0
         self.events, self.order = [], itertools.count()
         self.inbox, self.timeout = [], None
-        self.log = []
+        self.log, self.ids, self.replies = [], [], []
 
         # A case replaces some of these.
         self.clock_error = lambda: 0
@@ -87,10 +87,15 @@ class World:
         self.meddle(request)
         reply = [] if self.is_lost() else self.answer(request)
         self.log.append(Exchange(self.now, request, reply))
+        self.ids.append(request_id)
         if reply:
             line = f"{request_id} {' '.join(reply)}\n".encode()
             assert len(line) <= 3 * len(datagram), "the request needs more padding"
-            self.at(self.now + self.rng.randrange(20, 2000), lambda: self.inbox.append(line))
+            self.replies.append(line)
+            self.deliver(line, after=self.rng.randrange(20, 2000))
+
+    def deliver(self, datagram, after):
+        self.at(self.now + after, lambda: self.inbox.append(datagram))
 
     def recv(self, size):
         self.wait(self.timeout, until=lambda: self.inbox)
@@ -225,6 +230,25 @@ def check_recovery(world):
         world.check_succeeded()
 
 
+def check_late_replies(world):
+    """Late copies of any replies, to this run or to earlier ones, never make a stamp false."""
+    rng = world.rng
+
+    def deliver_copies(request):
+        for reply in rng.sample(world.replies, rng.randint(0, len(world.replies))):
+            world.deliver(reply, after=rng.choice([0, 0, 1000, SECOND]))
+
+    world.meddle = deliver_copies
+    world.is_lost = lambda: rng.random() < 0.1
+    for _ in range(3):
+        # After a reboot, the clock may show just what it did in the run before.
+        world.boot, world.log = world.now - HOUR, []
+        world.run_example()
+        world.check_succeeded()
+        world.wait(rng.choice([0, 1, 60]))
+    assert len(set(world.ids)) == len(world.ids), "an ID was used twice"
+
+
 def passes(check, seed, server):
     world = World(server, random.Random(seed))
     try:
@@ -237,7 +261,7 @@ def passes(check, seed, server):
         return False
 
 
-CHECKS = {check_recovery: 300}
+CHECKS = {check_recovery: 300, check_late_replies: 100}
 
 with fresh_server() as built:
     results = [all(passes(check, seed, built) for seed in range(n)) for check, n in CHECKS.items()]
