@@ -25,6 +25,7 @@ None.
 11. Asking for the list changes nothing.
 12. The example never unlinks another gateway's name whose TIME changed while it watched, and stops
     unlinking once it has room.
+13. The example counts only replies to its own requests, and never one to another run.
 
 ## Other rules
 

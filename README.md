@@ -50,8 +50,9 @@ A request is one datagram of words, and its reply is one line. Times are microse
   kept.
 - Wrong arguments get `ID invalid`, before any other answer, and change nothing. That includes a
   SENT after its RECEIVED, and an EARLIEST after its LATEST.
-- An ID is 1 to 32 letters, digits, dashes or underscores. Use a new one for each request, so that a
-  late reply isn't taken for a fresh one. If no reply comes, ask again.
+- An ID is 1 to 32 letters, digits, dashes or underscores. Use a new one for each request, which no
+  earlier run has used either, so that a late reply isn't taken for a fresh one. If no reply comes,
+  ask again.
 - A reply is at most three times the size of its request, and one that wouldn't fit is replaced by
   `ID pad 400`. So pad requests with spaces to 400 bytes, which is always enough except for `names`.
   A request may have up to 1,200.
@@ -93,6 +94,11 @@ A gateway's routine is this:
    - A name is dead only if it's over ten minutes old, and has the same TIME in both lists.
    - Send your link again, as a place may have come free. While it gets `full`, unlink one dead
      name, the oldest first, report which, and send the link again. Stop at `linked`.
+
+**Never use an ID twice, even in another run,** and ignore every reply but the one with your
+request's ID. A late reply to an earlier run can reach you, and an old `time` makes a false link,
+with no warning. A count that starts again in each run won't do, and nor will a process ID or the
+monotonic clock, which repeat after a reboot. 16 random bytes in hex will.
 
 **No list can prove a name dead.** A live gateway can still lose its links if its name looks over
 ten minutes old, and none of its links raises its TIME between the two lists. That happens if it's

@@ -1,6 +1,5 @@
 #!/usr/bin/env python3
 """A gateway that stamps three orders by its own clock. Run it as `gateway.py HOST PORT`."""
-import itertools
 import secrets
 import socket
 import sys
@@ -16,7 +15,6 @@ OLD_AFTER = 10 * 60 * 1_000_000
 server = socket.socket(socket.AF_INET, socket.SOCK_DGRAM)
 server.connect((sys.argv[1], int(sys.argv[2])))
 server.settimeout(0.5)
-ids = itertools.count()
 
 
 def read_clock():
@@ -26,7 +24,7 @@ def read_clock():
 def ask(request, size=400):
     """Returns the words that follow the reply's ID. Every request is safe to send again."""
     for _ in range(10):
-        request_id = str(next(ids))
+        request_id = secrets.token_hex(16)  # A count would repeat an earlier run's IDs.
         server.send(f"{request_id} {request}".ljust(size).encode())
         try:
             while True:
