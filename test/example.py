@@ -1,6 +1,7 @@
 #!/usr/bin/env python3
 """Runs examples/gateway.py against the built server, on real sockets and clocks."""
 import contextlib
+import os
 import socket
 import subprocess
 import sys
@@ -11,6 +12,7 @@ from concurrent.futures import ThreadPoolExecutor
 
 from harness import EXAMPLE, HOUR, SECOND, fresh_server, printed_stamps, udp_socket
 
+PORT = int(os.environ["PORT"])
 CASES = []
 
 
@@ -34,13 +36,13 @@ def clock_offset():
 class Relay:
     """Passes requests on to a server. `meddle` sees each one's words before the server does."""
 
-    def __init__(self, server, meddle=lambda relay, words: None):
+    def __init__(self, server, meddle=lambda relay, words: None, port=0):
         self.server, self.meddle = server, meddle
         self.requests = []  # the words of each, after its ID
         self.replies = []
         self.deliver = lambda reply: [reply]  # what the caller gets in place of each reply
         self.socket = udp_socket()
-        self.socket.bind(("127.0.0.1", 0))
+        self.socket.bind(("127.0.0.1", port))
         self.socket.settimeout(0.05)
         self.port = self.socket.getsockname()[1]
         self.is_open = True
@@ -204,6 +206,45 @@ def another_runs_replies_dont_count():
         relay.requests.clear()
         relay.deliver = lambda reply: [*copies, reply]
         check_succeeded(run_example(relay.port), relay)
+
+
+@case
+def with_nothing_listening_it_says_so():
+    run = run_example(PORT)
+    check_failed(run, "the server doesn't answer")
+    assert 4.5 <= run.seconds <= 15, run.seconds
+
+
+@case
+def the_server_may_start_a_second_late():
+    with ThreadPoolExecutor(1) as background:
+        running = background.submit(run_example, PORT + 1)
+        time.sleep(1)
+        with fresh_server() as server, Relay(server, port=PORT + 1) as relay:
+            check_succeeded(running.result(), relay)
+
+
+def forgetting_before(command, times):
+    def meddle(relay, words):
+        if words[0] == command and relay.count(command) <= times:
+            relay.server.ask(f"unlink {words[1]}")
+
+    return meddle
+
+
+@case
+def forgotten_links_are_made_again():
+    for command in ["stamp", "compare"]:
+        with fresh_server() as server, Relay(server, forgetting_before(command, times=1)) as relay:
+            check_succeeded(run_example(relay.port), relay)
+
+
+@case
+def links_that_are_always_forgotten_leave_no_stamp():
+    for command in ["stamp", "compare"]:
+        with fresh_server() as server, Relay(server, forgetting_before(command, times=99)) as relay:
+            check_failed(run_example(relay.port), "orders have no stamp")
+            assert relay.count(command) == 2 and server.names() == {}, relay.requests
 
 
 def passes(check):
