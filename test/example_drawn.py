@@ -5,6 +5,7 @@ The built server keeps the links and works out the stamps. What depends on its c
 here, so waiting costs nothing and a seed repeats its run.
 """
 import contextlib
+import errno
 import heapq
 import io
 import itertools
@@ -42,6 +43,8 @@ class World:
         self.clock_error = lambda: 0
         self.is_synchronized = lambda: True
         self.is_lost = lambda: False
+        self.loss_errno = None  # what the network reports of a lost request, if anything
+        self.max_delay = 2000
         self.meddle = lambda request: None
         self.forget_links()
 
@@ -83,6 +86,10 @@ class World:
         self.timeout = seconds
 
     def send(self, datagram):
+        for error in [item for item in self.inbox if isinstance(item, OSError)]:
+            self.inbox.remove(error)
+            raise error  # A socket reports an error to its next call, whichever that is.
+
         request_id, *request = datagram.decode().split()
         self.meddle(request)
         reply = [] if self.is_lost() else self.answer(request)
@@ -92,16 +99,21 @@ class World:
             line = f"{request_id} {' '.join(reply)}\n".encode()
             assert len(line) <= 3 * len(datagram), "the request needs more padding"
             self.replies.append(line)
-            self.deliver(line, after=self.rng.randrange(20, 2000))
+            self.deliver(line, after=self.rng.randrange(20, self.max_delay))
+        elif self.loss_errno:
+            self.deliver(OSError(self.loss_errno, "lost"), after=self.rng.choice([20, 600_000]))
 
-    def deliver(self, datagram, after):
-        self.at(self.now + after, lambda: self.inbox.append(datagram))
+    def deliver(self, item, after):
+        self.at(self.now + after, lambda: self.inbox.append(item))
 
     def recv(self, size):
         self.wait(self.timeout, until=lambda: self.inbox)
         if not self.inbox:
             raise socket.timeout
-        return self.inbox.pop(0)[:size]
+        item = self.inbox.pop(0)
+        if isinstance(item, OSError):
+            raise item
+        return item[:size]
 
     def run_example(self):
         stdout, stderr = io.StringIO(), io.StringIO()
@@ -138,8 +150,11 @@ class World:
     def check_succeeded(self):
         assert self.status == 0, "it should have succeeded"
         readings = self.asked("stamp")[-1].request[2:]
-        for reading, (earliest, latest) in zip(readings, printed_stamps(self.stdout), strict=True):
+        stamps = printed_stamps(self.stdout)
+        for reading, (earliest, latest) in zip(readings, stamps, strict=True):
             assert earliest <= self.boot + int(reading) <= latest, "a stamp is false"
+        for other, line in zip(stamps[1:], self.stdout.splitlines()[3:]):
+            assert line.endswith("before") == (stamps[0][1] < other[0]), "its lines disagree"
         assert self.own_name() not in self.server.names(), "its name is still kept"
 
     def check_failed(self, reason):
@@ -249,6 +264,49 @@ def check_late_replies(world):
     assert len(set(world.ids)) == len(world.ids), "an ID was used twice"
 
 
+def check_restart(world):
+    """The server goes down before any one request. It's waited for, for about five seconds."""
+    rng = world.rng
+    last_answered = rng.randrange(8)
+    downtime = rng.choice([rng.randrange(1, 7 * SECOND // 2), HOUR])
+    world.loss_errno = rng.choice([None, errno.ECONNREFUSED, errno.EHOSTUNREACH])
+    world.max_delay = rng.choice([2000, 100_000])
+    went_down = []
+
+    def go_down(request):
+        if len(world.log) == last_answered:
+            went_down.append(world.now)
+            world.forget_links()
+
+    world.meddle = go_down
+    world.is_lost = lambda: went_down and world.now < went_down[0] + downtime
+    world.run_example()
+    if downtime < HOUR:
+        return world.check_succeeded()
+    world.check_failed("the server doesn't answer")
+    assert 4.5 <= (world.now - went_down[0]) / SECOND <= 6, "it didn't wait about five seconds"
+
+
+def check_forgetting(world):
+    """Links may be forgotten at any time. Each question gets one more try, after a new link."""
+    rng = world.rng
+    chance = rng.choice([0.1, 0.3, 0.6])
+    world.max_delay = rng.choice([2000, 100_000])
+    world.meddle = lambda request: rng.random() < chance and world.forget_links()
+    world.run_example()
+
+    unknown = [i for i, exchange in enumerate(world.log) if "unknown" in exchange.reply]
+    questions = [world.log[i].request for i in unknown]
+    if unknown and questions[-1] in questions[:-1]:
+        world.check_failed("orders have no stamp")
+        del unknown[-1], questions[-1]
+    else:
+        world.check_succeeded()
+    assert all(questions.count(question) == 1 for question in questions), "it tried too often"
+    for i in unknown:
+        assert [e.request[0] for e in world.log[i + 1 : i + 3]] == ["now", "link"], "it didn't link"
+
+
 def passes(check, seed, server):
     world = World(server, random.Random(seed))
     try:
@@ -261,7 +319,7 @@ def passes(check, seed, server):
         return False
 
 
-CHECKS = {check_recovery: 300, check_late_replies: 100}
+CHECKS = {check_recovery: 300, check_late_replies: 100, check_restart: 300, check_forgetting: 300}
 
 with fresh_server() as built:
     results = [all(passes(check, seed, built) for seed in range(n)) for check, n in CHECKS.items()]

@@ -62,5 +62,5 @@ def printed_stamps(stdout):
     """Checks the form of the example's five lines, and returns the three ranges in them."""
     labels, answers = zip(*(line.split(": ") for line in stdout.splitlines()))
     assert labels == ("order 1", "order 2", "order 3", "order 1 against 2", "order 1 against 3")
-    assert all(answer in ("before", "overlap") for answer in answers[3:]), stdout
+    assert all(answer in ("before", "overlap") for answer in answers[3:]), answers[3:]
     return [tuple(map(int, stamp.split(".."))) for stamp in answers[:3]]
