@@ -65,5 +65,10 @@ None.
   that it got, from the refused link's to the watch's last.
 - A `now` that's lost during the example's watch is asked again, and makes the watch that much
   longer. Only `unsynchronized`, or five seconds with no answer, ends it.
+- When `compare` gets `unknown`, the example links and asks for the stamps again too, so that its
+  five lines agree with each other. Each of its three questions may get `unknown` once.
+- The example tries to unlink its own name however it ends, though just once if the server has
+  stopped answering. If only that `unlink` goes unanswered, it has printed its lines, and exits
+  with 1.
 - The server saves nothing. It exits with 0 on SIGTERM, 2 for a bad option or config, and 1 if it
   can't listen.

@@ -80,7 +80,8 @@ A gateway's routine is this:
 3. **Read the clock at each event,** and keep the reading. That needs no request.
 4. **Ask `stamp` or `compare`,** best after the next link, which may narrow the stamp. If you're
    told `unsynchronized`, keep the readings and ask later. A restart of the server forgets all
-   links, so after `unknown`, link again, or send your old links again for older events.
+   links, so after `unknown` from either, link and ask once more, or send your old links again for
+   older events. If that fails too, the event has no stamp, so report that.
 5. **`unlink` a name** once its events are stamped, including one from before your clock restarted.
    The server keeps 64 names at most, and a link for a further one gets `full` and changes nothing.
 6. **After `full`, make room by unlinking a dead name.** A name's TIME is about when its gateway
@@ -99,6 +100,9 @@ A gateway's routine is this:
 request's ID. A late reply to an earlier run can reach you, and an old `time` makes a false link,
 with no warning. A count that starts again in each run won't do, and nor will a process ID or the
 monotonic clock, which repeat after a reboot. 16 random bytes in hex will.
+
+While the server is down, your socket may report an error, such as a refused connection. Treat that
+as a lost datagram: wait, and ask again. The example gives up after about five seconds.
 
 **No list can prove a name dead.** A live gateway can still lose its links if its name looks over
 ten minutes old, and none of its links raises its TIME between the two lists. That happens if it's

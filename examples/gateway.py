@@ -1,5 +1,6 @@
 #!/usr/bin/env python3
 """A gateway that stamps three orders by its own clock. Run it as `gateway.py HOST PORT`."""
+import contextlib
 import secrets
 import socket
 import sys
@@ -14,26 +15,32 @@ OLD_AFTER = 10 * 60 * 1_000_000
 
 server = socket.socket(socket.AF_INET, socket.SOCK_DGRAM)
 server.connect((sys.argv[1], int(sys.argv[2])))
-server.settimeout(0.5)
+
+
+class NoAnswer(SystemExit):
+    """Ends the run, as sys.exit does."""
 
 
 def read_clock():
     return time.monotonic_ns() // 1000
 
 
-def ask(request, size=400):
+def ask(request, size=400, tries=10):
     """Returns the words that follow the reply's ID. Every request is safe to send again."""
-    for _ in range(10):
+    for _ in range(tries):
         request_id = secrets.token_hex(16)  # A count would repeat an earlier run's IDs.
-        server.send(f"{request_id} {request}".ljust(size).encode())
+        deadline = time.monotonic() + 0.5
         try:
-            while True:
+            server.send(f"{request_id} {request}".ljust(size).encode())
+            while (left := deadline - time.monotonic()) > 0:
+                server.settimeout(left)
                 reply_id, *words = server.recv(3 * size).decode().split()
                 if reply_id == request_id:  # Anything else is a late reply to an earlier request.
                     return words
-        except socket.timeout:
-            continue
-    sys.exit("the server doesn't answer")
+        except OSError:
+            # That's a timeout, or a refusal, which comes at once while the server is down.
+            time.sleep(max(deadline - time.monotonic(), 0))
+    raise NoAnswer("the server doesn't answer")
 
 
 def list_names():
@@ -82,7 +89,26 @@ def link():
         make_room(request, now=int(words[0]))
 
 
-try:
+def ask_about_orders(questions):
+    """Returns the words of each answer. A question that gets `unknown` is asked once more."""
+    answers, retried = [], set()
+    while len(answers) < len(questions):
+        question = questions[len(answers)]
+        words = ask(question)
+        if "unknown" not in words:
+            answers.append(words)
+        elif question in retried:
+            sys.exit("the orders have no stamp: the server says unknown, even after a new link")
+        else:
+            # The server has forgotten our links, as it does when it restarts. A new one gives other
+            # stamps, so start over, or we might print an order for two stamps that overlap.
+            retried.add(question)
+            link()
+            answers.clear()
+    return answers
+
+
+def stamp_orders():
     # A real gateway links all day, at least every two seconds, and stamps after the next link.
     link()
     orders = []
@@ -91,12 +117,23 @@ try:
         orders.append(read_clock())  # This is all that has to be done as an order arrives.
     link()
 
-    kind, *stamps = ask(f"stamp {NAME} {' '.join(map(str, orders))}")
+    questions = [f"stamp {NAME} {' '.join(map(str, orders))}"]
+    questions += [f"compare {NAME} {orders[0]} {NAME} {other}" for other in orders[1:]]
+    (kind, *stamps), *comparisons = ask_about_orders(questions)
     if kind != "stamped":
         sys.exit(f"the server is {kind}")  # A real gateway keeps the readings, and asks later.
     for number, stamp in enumerate(stamps, 1):
         print(f"order {number}: {stamp}")
-    for number, other in enumerate(orders[1:], 2):
-        print(f"order 1 against {number}:", *ask(f"compare {NAME} {orders[0]} {NAME} {other}"))
-finally:
-    ask(f"unlink {NAME}")  # The server never forgets a name by itself, and has room for only 64.
+    for number, comparison in enumerate(comparisons, 2):
+        print(f"order 1 against {number}:", *comparison)
+
+
+# The server never forgets a name by itself, and has room for only 64.
+try:
+    stamp_orders()
+except BaseException as failure:
+    # A silent server mustn't hide what went wrong, or be waited for twice.
+    with contextlib.suppress(NoAnswer):
+        ask(f"unlink {NAME}", tries=1 if isinstance(failure, NoAnswer) else 10)
+    raise
+ask(f"unlink {NAME}")
