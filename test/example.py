@@ -247,6 +247,21 @@ def links_that_are_always_forgotten_leave_no_stamp():
             assert relay.count(command) == 2 and server.names() == {}, relay.requests
 
 
+@case
+def a_conflict_is_explained():
+    def shift_second_time(reply):
+        request_id, kind, *words = reply.decode().split()
+        if kind == "time" and relay.count("now") == 2:
+            words[:2] = [str(int(end) + 5 * SECOND) for end in words[:2]]
+        return [" ".join([request_id, kind, *words]).encode()]
+
+    with fresh_server() as server, Relay(server) as relay:
+        relay.deliver = shift_second_time
+        run = run_example(relay.port)
+        check_failed(run, "conflict")
+        assert "a link was false" in run.stderr and relay.count("link") == 2, run
+
+
 def passes(check):
     try:
         check()
