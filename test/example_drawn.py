@@ -307,6 +307,38 @@ def check_forgetting(world):
         assert [e.request[0] for e in world.log[i + 1 : i + 3]] == ["now", "link"], "it didn't link"
 
 
+def check_refusals(world):
+    """It exits with 0 only if every order got a range, and every comparison an answer."""
+    rng, truly_answer = world.rng, world.answer
+    refusals = ["unknown", "conflict", "unsynchronized", "invalid", "pad 400"]
+
+    def answer(request):
+        reply = truly_answer(request)
+        if request[0] not in ("stamp", "compare") or rng.random() < 0.7:
+            return reply
+        if request[0] == "compare":
+            return rng.choice(refusals).split()
+        if rng.random() < 0.3:
+            return rng.choice(refusals[2:]).split()
+        return ["stamped", *(rng.choice([stamp, stamp, *refusals[:2]]) for stamp in reply[1:])]
+
+    world.answer = answer
+    world.run_example()
+
+    assert world.own_name() not in world.server.names(), "its name is still kept"
+    said = {word for exchange in world.log for word in exchange.reply}
+    if "conflict" in said:
+        world.check_failed("conflict")
+        assert "conflict" in world.log[-2].reply, "it tried to clear a conflict"
+    elif refused := said & {"unsynchronized", "invalid", "pad"}:
+        world.check_failed(refused.pop())
+    elif "unknown" in world.log[-2].reply:
+        world.check_failed("orders have no stamp")
+    else:
+        world.check_succeeded()
+    assert world.status == 0 or not world.stdout, "it printed answers that it can't stand by"
+
+
 def passes(check, seed, server):
     world = World(server, random.Random(seed))
     try:
@@ -319,7 +351,14 @@ def passes(check, seed, server):
         return False
 
 
-CHECKS = {check_recovery: 300, check_late_replies: 100, check_restart: 300, check_forgetting: 300}
+# Each check, and how many seeds it gets.
+CHECKS = {
+    check_recovery: 300,
+    check_late_replies: 100,
+    check_restart: 300,
+    check_forgetting: 300,
+    check_refusals: 300,
+}
 
 with fresh_server() as built:
     results = [all(passes(check, seed, built) for seed in range(n)) for check, n in CHECKS.items()]
