@@ -25,7 +25,8 @@ None.
 11. Asking for the list changes nothing.
 12. The example never unlinks another gateway's name whose TIME changed while it watched, and stops
     unlinking once it has room.
-13. The example counts only replies to its own requests, and never one to another run.
+13. The example exits with 0 only if every order got a range and every comparison an answer, from
+    replies to its own requests.
 
 ## Other rules
 
@@ -67,8 +68,10 @@ None.
   longer. Only `unsynchronized`, or five seconds with no answer, ends it.
 - When `compare` gets `unknown`, the example links and asks for the stamps again too, so that its
   five lines agree with each other. Each of its three questions may get `unknown` once.
-- The example tries to unlink its own name however it ends, though just once if the server has
-  stopped answering. If only that `unlink` goes unanswered, it has printed its lines, and exits
-  with 1.
+- The example prints all five lines or none. If a reply has both `conflict` and `unknown`, it
+  reports the conflict, and doesn't link again.
+- The example tries to unlink its own name as it ends, even after a conflict, since it will ask for
+  no more stamps. It tries just once if the server has stopped answering. If only that `unlink` goes
+  unanswered, it has printed its lines, and exits with 1.
 - The server saves nothing. It exits with 0 on SIGTERM, 2 for a bad option or config, and 1 if it
   can't listen.

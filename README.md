@@ -95,6 +95,11 @@ A gateway's routine is this:
    - A name is dead only if it's over ten minutes old, and has the same TIME in both lists.
    - Send your link again, as a place may have come free. While it gets `full`, unlink one dead
      name, the oldest first, report which, and send the link again. Stop at `linked`.
+7. **After `conflict`, report it.** Either a link was false, as when more than `max_faulty` clocks
+   were wrong, or your clock broke the limit on drift. **Stamps on either side of a conflict can be
+   wrong with no warning,** even once the clocks have recovered: false links that agree with each
+   other give an ordinary stamp. Don't clear the conflict by unlinking, or by taking a new name.
+   Nothing shows which links are false, so that only hides it.
 
 **Never use an ID twice, even in another run,** and ignore every reply but the one with your
 request's ID. A late reply to an earlier run can reach you, and an old `time` makes a false link,
@@ -112,7 +117,8 @@ is lost with the rest, as are those that arrive before a late copy of the `unlin
 makes another caller follow this routine. So keep your own links until their events are stamped.
 
 [examples/gateway.py](examples/gateway.py) follows the routine for three orders, of which the first
-two come together. With the server running as above:
+two come together. It exits with 0 only if every order got a range and every comparison an answer.
+Otherwise it says why on standard error, and exits with 1. With the server running as above:
 
     $ examples/gateway.py 127.0.0.1 9123
     order 1: 1799483190980144..1799483190980677

@@ -13,6 +13,11 @@ NAME = f"gateway-{secrets.token_hex(8)}"
 # an outage, or while the server's clocks are ahead, every name looks old.
 OLD_AFTER = 10 * 60 * 1_000_000
 
+CONFLICT = """conflict: this gateway's links contradict each other.
+Either a link was false, as when too many of the server's clocks are wrong, or this clock broke the
+limit on drift. Stamps on either side of the conflict can be wrong too, with no warning. Report it:
+nothing shows which links are false, so unlinking or a new name would only hide it."""
+
 server = socket.socket(socket.AF_INET, socket.SOCK_DGRAM)
 server.connect((sys.argv[1], int(sys.argv[2])))
 
@@ -90,21 +95,26 @@ def link():
 
 
 def ask_about_orders(questions):
-    """Returns the words of each answer. A question that gets `unknown` is asked once more."""
+    """Returns the words of each answer, or ends the run unless every question gets a real one."""
     answers, retried = [], set()
     while len(answers) < len(questions):
         question = questions[len(answers)]
         words = ask(question)
-        if "unknown" not in words:
-            answers.append(words)
-        elif question in retried:
-            sys.exit("the orders have no stamp: the server says unknown, even after a new link")
-        else:
+        if "conflict" in words:
+            sys.exit(CONFLICT)
+        elif "unknown" in words:
+            if question in retried:
+                sys.exit("the orders have no stamp: the server says unknown, even after a new link")
             # The server has forgotten our links, as it does when it restarts. A new one gives other
             # stamps, so start over, or we might print an order for two stamps that overlap.
             retried.add(question)
             link()
             answers.clear()
+        elif words[0] in ("stamped", "before", "after", "overlap"):
+            answers.append(words)
+        else:
+            # After `unsynchronized`, a real gateway keeps the readings, and asks later.
+            sys.exit(f"the server is {words[0]}")
     return answers
 
 
@@ -119,9 +129,7 @@ def stamp_orders():
 
     questions = [f"stamp {NAME} {' '.join(map(str, orders))}"]
     questions += [f"compare {NAME} {orders[0]} {NAME} {other}" for other in orders[1:]]
-    (kind, *stamps), *comparisons = ask_about_orders(questions)
-    if kind != "stamped":
-        sys.exit(f"the server is {kind}")  # A real gateway keeps the readings, and asks later.
+    (_, *stamps), *comparisons = ask_about_orders(questions)
     for number, stamp in enumerate(stamps, 1):
         print(f"order {number}: {stamp}")
     for number, comparison in enumerate(comparisons, 2):

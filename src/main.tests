@@ -518,6 +518,29 @@ test "a false link changes no other name's stamps, and no answer about the prese
   })
 }
 
+test "when too many clocks lie for a while, stamps on either side of the conflict can be wrong" {
+  (lie, wrong_at, right_at) = each((`"until_s":13`, 0, 26), (`"from_s":13`, 26, 0))
+  ahead = `"faults":[{"effect":{"jump_us":5000000},` + lie + "}]"
+  with_server(three_clocks(ahead, ahead), () => {
+    gateway = Gateway { name: "a", zero: true_time(), rate: 0 }
+    var events = List<Int>()
+    for second in 0..=26 {
+      wait_until_uptime(second * 1s + 500ms)
+      events.push(true_time())
+      reading = gateway.reading_at(events[second])
+      told = ask("now").words().map(word => copy word)
+      expect ask("link a {reading} {reading} {told[1]} {told[2]}") == "linked"
+    }
+
+    gateway.check_stamp(events[right_at])
+    expect ask("stamp a {gateway.reading_at(events[13])}") == "stamped conflict"
+
+    // This one gets an ordinary stamp, but as if it had happened 5 s later.
+    late = Gateway { ..gateway, zero: gateway.zero + 5_000_000 }
+    late.check_stamp(events[wrong_at] + 5_000_000)
+  })
+}
+
 test "when callers ask together for more names than there are, just 64 get one" {
   with_server(() => {
     replies = tasks.map_index(70, i => ask("link n{i} 1 2 3 4", "client-{i}"))
