@@ -405,6 +405,30 @@ test "gateways link their clocks and stamp and compare their readings" {
   })
 }
 
+fn link_of_second(name: Str, second: Int) -> Text {
+  sent = second * 1_000_000
+  earliest = sent + 1_000_000_000_000_000
+  "link {name} {sent} {sent + 20} {earliest} {earliest + 40}"
+}
+
+test "an old event is stamped under a spare name, which costs no recent stamp" {
+  set_time_limit(120s)
+  with_server(() => {
+    for i in 0..8192 { expect ask(link_of_second("a", i)) == "linked" }
+    recent_only = "stamped unknown 1000008189999978..1000008190000042"
+    expect ask("stamp a 5000000 8190000000") == recent_only
+
+    for i in 0..16 { expect ask(link_of_second("spare", i)) == "linked" }
+    expect ask("stamp spare 5000000") == "stamped 1000000004999978..1000000005000042"
+    expect ask("unlink spare") == "unlinked"
+    expect ask("stamp a 5000000 8190000000") == recent_only
+
+    // Under the gateway's own name, old links push out the recent ones.
+    for i in 0..4096 { expect ask(link_of_second("a", i)) == "linked" }
+    expect ask("stamp a 5000000 8190000000") == "stamped 1000000004999978..1000000005000042 unknown"
+  })
+}
+
 test "links outlast an outage, but not a restart" {
   clock = Reference {
     name: "only",
