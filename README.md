@@ -80,8 +80,14 @@ A gateway's routine is this:
 3. **Read the clock at each event,** and keep the reading. That needs no request.
 4. **Ask `stamp` or `compare`,** best after the next link, which may narrow the stamp. If you're
    told `unsynchronized`, keep the readings and ask later. A restart of the server forgets all
-   links, so after `unknown` from either, link and ask once more, or send your old links again for
-   older events. If that fails too, the event has no stamp, so report that.
+   links, so after `unknown` from either, link and ask once more. If that fails too, report that the
+   event has no stamp.
+
+   A new link doesn't reach an old event. **For that, use a spare name,** which is new and yours
+   alone. Send just the old links that reach the event under it, ask, and unlink it afterwards.
+   Those are all the links that count for the reading, as set out below. Under your own name, they
+   could push out your recent links. Be quick, since a spare name takes one of the 64 places, and
+   its old links can make it look dead.
 5. **`unlink` a name** once its events are stamped, including one from before your clock restarted.
    The server keeps 64 names at most, and a link for a further one gets `full` and changes nothing.
 6. **After `full`, make room by unlinking a dead name.** A name's TIME is about when its gateway
@@ -113,8 +119,10 @@ as a lost datagram: wait, and ask again. The example gives up after about five s
 ten minutes old, and none of its links raises its TIME between the two lists. That happens if it's
 paused or cut off, if its datagrams are lost, or if the server is unsynchronized just when it asks,
 between the watcher's `now`s. A link that arrives after the second list doesn't save it either, and
-is lost with the rest, as are those that arrive before a late copy of the `unlink`. And nothing
-makes another caller follow this routine. So keep your own links until their events are stamped.
+is lost with the rest, as are those that arrive before a repeat or a late copy of the `unlink`. A
+name that you've stopped linking, such as one from before your clock restarted, counts as dead after
+ten minutes. And nothing makes another caller follow this routine. So keep a copy of your links
+until their events are stamped.
 
 [examples/gateway.py](examples/gateway.py) follows the routine for three orders, of which the first
 two come together. It exits with 0 only if every order got a range and every comparison an answer.
