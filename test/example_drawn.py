@@ -165,7 +165,7 @@ def fill_with_gateways(world, is_cut_off):
     """Links 64 names, of any age. Returns those that go on as the routine asks of a live one."""
     rng = world.rng
     ages = rng.choice([[0], [0, 590, 601], [613], [0, 590, 601, 613, 3600, 86_400]])
-    names = [f"n{i}" for i in range(64)]
+    names = [f"{i:032}" for i in range(64)]  # the longest that names can be
     for name in names:
         last = START - rng.choice(ages) * SECOND - rng.randrange(3) * SECOND
         assert world.server.ask(f"link {name} {last} {last} {last} {last}") == ["linked"]
