@@ -62,7 +62,8 @@ A request is one datagram of words, and its reply is one line. Times are microse
 - **A range is for the moment at which the server answered,** somewhere between your sending and
   your receiving. For an event at another moment, use `stamp`. `yes` and `sleep` are safe however
   late they arrive.
-- Nothing is authenticated, so use it on a network that you trust.
+- Nothing is authenticated, and a name belongs to nobody: any caller may link to it or unlink it. So
+  use the server on a network that you trust.
 
 ## Stamping events by your own clock
 
@@ -167,7 +168,9 @@ after the server starts (by default, always), and its `effect` is `"silent"`, `{
 "The limits hold" means that at most `max_faulty` of the samples in use were wrong when they were
 read, or have been spoiled since by drift beyond `max_drift_ppm`. A wrong sample stays in use until
 it's replaced or older than `max_age_ms`, even if its clock has since recovered or fallen silent.
-Beyond the limits, the server can give a wrong answer with no warning.
+Beyond the limits, the server can give a wrong answer with no warning. With `max_faulty` 1, a clock
+that lies and falls silent, and another that tells the same lie five seconds later, outvote a right
+third one, and the range is wrong.
 
 **Proved while the limits hold,** from the stored samples to the answer:
 
