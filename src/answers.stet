@@ -69,7 +69,7 @@ pub fn answer(question: Question, config: Config, samples: [Sample?], now: Tick)
   }
 
   // This is what lets a reply fit its padding.
-  claim grammar.name_count(result) <= config.clocks.size
+  claim grammar.clock_count(result) <= config.clocks.size
   claim if result is :stamped(stamps) { stamps.size <= 16 }
   claim if result is :kept(names) { names.size <= 64 }
 
@@ -103,7 +103,7 @@ pub fn answer(question: Question, config: Config, samples: [Sample?], now: Tick)
   claim if question is :unlink(_) { Links.forget called }
 
   // No other answer looks at any link.
-  claim before Links.kept(_) { question is :stamp(_, _) | :compare(_, _) }
+  claim before Links.links_of(_) { question is :stamp(_, _) | :compare(_, _) }
   claim before Links.names() { question is :names }
 
   // A list of names is the book's own, whole and in its order.
@@ -111,7 +111,7 @@ pub fn answer(question: Question, config: Config, samples: [Sample?], now: Tick)
 
   // Each reading gets the stamp that its name's links give, which is true while they hold.
   claim if question is :stamp(name, readings) and result is :stamped(stamps) {
-    any Links.kept(asked) returned links {
+    any Links.links_of(asked) returned links {
       asked == name and stamps.size == readings.size and every i, reading in readings {
         is_stamp(stamps[i], links, reading, limits) and every event: Occasion {
           if links_hold(links, reading, limits, event) { stamps[i].is_true(event.truth) }
@@ -122,8 +122,8 @@ pub fn answer(question: Question, config: Config, samples: [Sample?], now: Tick)
 
   // A comparison is of those same stamps. While the links hold, it's never the wrong way round.
   claim if question is :compare(first, second) and result is :compared(outcome) {
-    any Links.kept(one) returned mine {
-      any Links.kept(other) returned theirs {
+    any Links.links_of(one) returned mine {
+      any Links.links_of(other) returned theirs {
         one == first.name
           and other == second.name
           and outcome
@@ -161,15 +161,15 @@ pub fn answer(question: Question, config: Config, samples: [Sample?], now: Tick)
     }
     :stamp(name, readings) => {
       if found.range is none { return :unsynchronized }
-      links = Links.kept(name)
+      links = Links.links_of(name)
       :stamped(readings.map(reading => stamp(links, reading, config.limits())))
     }
     :compare(first, second) => {
       if found.range is none { return :unsynchronized }
       :compared(
         compare(
-          stamp(Links.kept(first.name), first.reading, config.limits()),
-          stamp(Links.kept(second.name), second.reading, config.limits()),
+          stamp(Links.links_of(first.name), first.reading, config.limits()),
+          stamp(Links.links_of(second.name), second.reading, config.limits()),
         )
       )
     }

@@ -33,11 +33,11 @@ type Lie = Int where -3000 <= it <= 3000
 type Drift = Int where -1000 <= it <= 1000
 
 // When one clock was read, how long the question and the answer took, and how it erred.
-data Reading { at: Micros, there: u8, back: u8, below: u8, above: u8 }
+data Poll { at: Micros, there: u8, back: u8, below: u8, above: u8 }
 
 // The proofs rest on `Sample.is_right`. This builds a world from a drifting clock instead.
 test "the range has the true time, with a drifting clock and two liars in five" (
-  readings: [Reading; 5],
+  polls: [Poll; 5],
   lies: [Lie; 2],
   drift: Drift,
   later: Micros,
@@ -45,13 +45,13 @@ test "the range has the true time, with a drifting clock and two liars in five" 
   start = 1_800_000_000_000_000
   now = 1_001_000 + later
   var samples = List<Sample?>()
-  for i, reading in readings {
-    read_at = 255 + reading.at
+  for i, poll in polls {
+    read_at = 255 + poll.at
     shown = start + read_at * (1_000_000 + drift) / 1_000_000 + (lies.get(i) else 0)
     samples.push(Sample {
-      range: Range { earliest: shown - reading.below, latest: shown + 1 + reading.above },
-      asked_at: read_at - reading.there,
-      heard_at: read_at + reading.back,
+      range: Range { earliest: shown - poll.below, latest: shown + 1 + poll.above },
+      asked_at: read_at - poll.there,
+      heard_at: read_at + poll.back,
     })
   }
 

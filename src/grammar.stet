@@ -152,7 +152,8 @@ pub proof fn reply_is_no_request(id: [u8], size: Int, answer: Answer) {
   second_word_begins_rest(id, "pad 1200\n")
 }
 
-pub spec fn name_count(answer: Answer) -> Int {
+// How many reference clocks the answer names.
+pub spec fn clock_count(answer: Answer) -> Int {
   match answer {
     :time(_, sources) => sources.used.size + sources.excluded.size + sources.silent.size
     :no_time(silent) => silent.size
@@ -164,7 +165,7 @@ pub spec fn name_count(answer: Answer) -> Int {
 // A request of 400 bytes has room for any answer that names at most 32 clocks, or has 16 stamps.
 // A list of 64 kept names needs one of 1,200.
 pub proof fn padding_is_enough(id: [u8], answer: Answer) {
-  require is_id(id), name_count(answer) <= 32
+  require is_id(id), clock_count(answer) <= 32
   require answer is not :stamped(stamps) or stamps.size <= 16
   require answer is not :kept(names) or names.size <= 64
   claim line_for(id, answer).size <= if answer is :kept(_) { 3 * 1200 } else { 3 * 400 }

@@ -12,14 +12,14 @@ const max_links = 4096
 
 type KeptNames = List<KeptName> where it.size <= max_names
 
-pub shared port Links = Book { add, forget, kept, names }
+pub shared port Links = Book { add, forget, links_of, names }
 
 // Each name's links are in the order that they arrived.
 pub type Book { by_name: Map<Name, List<Link>> }
   claim @by_name.size <= 64
   claim every _, links in @by_name { 1 <= links.size <= 4096 }
 
-spec fn Book.links_of(self, name: Name) -> [Link] {
+spec fn Book.stored_links(self, name: Name) -> [Link] {
   if @by_name.get(name) is some(links) { links } else { [] }
 }
 
@@ -31,14 +31,14 @@ pub fn Book.new() -> Book {
 
 // Returns false if there's no room for another name.
 fn Book.add(edit self, name: Name, link: Link) -> Bool {
-  spec had = (old self).links_of(name)
+  spec had = (old self).stored_links(name)
 
   claim result == (had.size > 0 or old @by_name.size < 64)
 
   // A refusal or a repeat changes nothing. A new link comes last, and the last 4,096 are kept.
   claim if not result or had.has(link) { @by_name == old @by_name }
   claim if result and not had.has(link) {
-    @links_of(name) == had[max(had.size - 4095, 0)..] + [link]
+    @stored_links(name) == had[max(had.size - 4095, 0)..] + [link]
   }
 
   claim every other: Name {
@@ -62,8 +62,8 @@ fn Book.forget(edit self, name: Name) {
   @by_name.swap_remove(name)
 }
 
-fn Book.kept(self, name: Name) -> List<Link> {
-  claim result == @links_of(name)
+fn Book.links_of(self, name: Name) -> List<Link> {
+  claim result == @stored_links(name)
 
   @by_name.get(name) else []
 }
@@ -77,7 +77,7 @@ fn Book.names(self) -> KeptNames {
     every j in 0..i { result[j].name != result[i].name }
   }
 
-  claim every kept in result { is_time_of(kept.time, @links_of(kept.name)) }
+  claim every kept in result { is_time_of(kept.time, @stored_links(kept.name)) }
 
   claim every i in 0..result.size {
     every j in 0..i { goes_before(result[j], result[i]) }

@@ -4,13 +4,14 @@ test "a name keeps the 4,096 links that arrived last, and a repeat doesn't count
   var book = Book.new()
   for n in reverse 1..=4096 { expect book.add("a", nth_link(n)) }
   expect book.add("a", nth_link(4096))
-  expect book.kept("a") == List.filled_by(4096, i => nth_link(4096 - i))
+  expect book.links_of("a") == List.filled_by(4096, i => nth_link(4096 - i))
   expect book.add("a", nth_link(0))
-  expect book.kept("a") == List.filled_by(4096, i => nth_link(4095 - i))
+  expect book.links_of("a") == List.filled_by(4096, i => nth_link(4095 - i))
 
   // A link that has been dropped is new when it comes again.
   expect book.add("a", nth_link(4096))
-  expect book.kept("a").first() == nth_link(4094) and book.kept("a").last() == nth_link(4096)
+  expect book.links_of("a").first() == nth_link(4094)
+  expect book.links_of("a").last() == nth_link(4096)
 }
 
 test "links that differ in any one number are both kept" {
@@ -23,7 +24,7 @@ test "links that differ in any one number are both kept" {
   )
   var book = Book.new()
   expect book.add("a", first) and book.add("a", second)
-  expect book.kept("a") == [first, second]
+  expect book.links_of("a") == [first, second]
 }
 
 test "a name's time is the greatest LATEST of its links, wherever that one came" {
@@ -83,7 +84,7 @@ test "a book that's nearly full agrees with a plain list" (steps: List<Step>) {
 
     expect book.names() == names_in(model)
     for name in ["0", "1", "2", "3", "other-0", "other-61"] {
-      expect book.kept(name) == model.filter(entry => entry.0 == name).map(entry => entry.1)
+      expect book.links_of(name) == model.filter(entry => entry.0 == name).map(entry => entry.1)
     }
   }
 }

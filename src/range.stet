@@ -1,6 +1,6 @@
 // Ranges of possible times, and what can be said for certain about their order.
 
-// In microseconds since 1970 (UTC). There's room for any clock's reading, however far it's widened.
+// In microseconds since 1970 (UTC). There's room for any clock's report, however far it's widened.
 pub type End = Int where -(1 << 60) <= it <= 1 << 60
 
 // In microseconds, from 1970 to the end of the year 9999. Today's time in nanoseconds is too large.

@@ -31,12 +31,12 @@ fn most_elapsed(ticks: Tick, drift: DriftPpm) -> Int {
 const ten_thousand_years = 10_000 * 365 * 24h.micros()
 
 // What a reference clock can report. The bound takes in every time that the protocol can name.
-pub type Reading = Range where is_readable(it.earliest) and is_readable(it.latest)
+pub type Report = Range where is_reportable(it.earliest) and is_reportable(it.latest)
 
-pub fn is_readable(micros: i128) -> Bool { -ten_thousand_years <= micros <= ten_thousand_years }
+pub fn is_reportable(micros: i128) -> Bool { -ten_thousand_years <= micros <= ten_thousand_years }
 
 // A clock reported `range` at some unknown moment between being asked and being heard.
-pub data Sample { range: Reading, asked_at: Tick, heard_at: Tick } where asked_at <= heard_at
+pub data Sample { range: Report, asked_at: Tick, heard_at: Tick } where asked_at <= heard_at
 
 // Whether the limit on drift has held since the sample was read, and the clock was right then.
 // `truth` is the true time at `now`.

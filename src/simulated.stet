@@ -6,7 +6,7 @@ import json { Json }
 import tasks
 import ./protocol { Name }
 import ./range { Range }
-import ./sample { Reading, is_readable }
+import ./sample { Report, is_reportable }
 
 pub port TrueTime {
   now() -> Moment
@@ -43,7 +43,7 @@ pub data Reference is Json {
   name: Name,
   error_us: Micros,       // how far from the true time it says that it may be
   offset_us: Offset = 0,  // how far ahead it really is
-  jitter_us: Micros = 0,  // each reading is off by up to this much more, either way
+  jitter_us: Micros = 0,  // each report is off by up to this much more, either way
   delay_ms: Millis = 0,   // how long it takes to answer
   faults: List<Fault> = [],
 }
@@ -53,8 +53,8 @@ fn Fault.is_active(self, uptime: Duration) -> Bool {
 }
 
 // Returns what the clock reports when the true time is `truth`. That's none if it's silent, or if
-// its faults have taken it beyond what a reading can hold.
-fn Reference.report(self, truth: Moment, uptime: Duration, jitter: Offset) -> Reading? {
+// its faults have taken it beyond what a report can hold.
+fn Reference.report(self, truth: Moment, uptime: Duration, jitter: Offset) -> Report? {
   var shown = i128(truth.micros()) + @offset_us + jitter
   for fault in @faults {
     if not fault.is_active(uptime) { continue }
@@ -68,12 +68,12 @@ fn Reference.report(self, truth: Moment, uptime: Duration, jitter: Offset) -> Re
   // `truth` was rounded down, so the true time may be up to a microsecond later.
   earliest = shown - @error_us
   latest = shown + @error_us + 1
-  if not is_readable(earliest) or not is_readable(latest) { return none }
+  if not is_reportable(earliest) or not is_reportable(latest) { return none }
   Range { earliest: Int(earliest), latest: Int(latest) }
 }
 
 // Asks the clock for the time. It's read at a random point of its delay.
-pub fn Reference.ask(self, started: MonotonicTime) -> Reading? {
+pub fn Reference.ask(self, started: MonotonicTime) -> Report? {
   there_ms = Random.below(@delay_ms + 1)
   travel(there_ms)
   jitter = Random.below(2 * @jitter_us + 1) - @jitter_us

@@ -62,7 +62,7 @@ test "a slow, noisy clock is right about some moment of its delay" {
   expect errors.size > 10
 }
 
-// The true time stands still here, so that only the jitter moves a reading.
+// The true time stands still here, so that only the jitter moves a report.
 shared type StoppedClock {}
 
 StoppedClock is TrueTime {
