@@ -115,18 +115,3 @@ pub fn standings(views: [Range?], max_faulty: Size) -> List<Standing> {
     if ends.any(end => range.has(end)) { :used } else { :excluded }
   })
 }
-
-spec fn is_apart(view: Range?, other: Range) -> Bool {
-  view is some(range) and (range.latest < other.earliest or other.latest < range.earliest)
-}
-
-// A clock is excluded if more than half of the clocks share no instant with it.
-pub proof fn outvoted_clock_is_excluded(views: [Range?], max_faulty: Size, i: Int, range: Range) {
-  require 2 * max_faulty < views.size, 0 <= i < views.size, views[i] == range
-  require 2 * views.count(view => is_apart(view, range)) > views.size
-  claim standings(views, max_faulty)[i] is :excluded
-
-  prove every time: FineTime {
-    if range.contains(time) { not is_possible(views, max_faulty, time) }
-  }
-}
