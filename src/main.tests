@@ -4,7 +4,7 @@ import sim
 import server/scenarios {
   checkpoint, move_clock, send_sigterm, start, udp_connect_to, wait, write_bytes,
 }
-import ./simulated { Fault, Reference, TrueTime }
+import ./simulated { Effect, Fault, Offset, Reference, Seconds, TrueTime }
 
 // The simulator counts whole milliseconds, and makes up the wall clock's last three digits. To the
 // server that would be drift far beyond its limit, so these tests drop those digits.
@@ -16,28 +16,39 @@ SteadyClock is TrueTime {
 
 with scenarios, TrueTime = SteadyClock {}
 
-// Three clocks that are good to 100 µs, of which one may be faulty. Each argument has more fields
-// for that clock.
-fn three_clocks(a: Str = "", b: Str = "", c: Str = "") -> Text {
-  clocks = [("a", a), ("b", b), ("c", c)].map(((name, more)) => {
-    `{"name":"` + name + `","error_us":100` + (if more.is_empty() { "" } else { ",{more}" }) + "}"
-  })
+// A clock that says it's good to 100 µs, and is. The others are made from it.
+const right = Reference { name: "only", error_us: 100 }
 
-  `{"max_faulty":1,"max_drift_ppm":200,"clocks":[` + clocks.join(",") + "]}"
+fn off_by(offset_us: Offset) -> Reference { Reference { ..right, offset_us } }
+
+fn faulty(effect: Effect, from_s: Seconds = 0, until_s: Seconds? = none) -> Reference {
+  Reference { ..right, faults: [Fault { effect, from_s, until_s }] }
 }
 
-// Three clocks that are good to 100 µs, answer once at the start and are silent from then on.
-fn heard_once(drift_ppm: Int = 200, max_age_ms: Int = 10_000) -> Text {
-  silent = `"faults":[{"effect":"silent","from_s":1}]`
-  three_clocks(silent, silent, silent)
-    .replace(`"max_drift_ppm":200`, "\"max_drift_ppm\":{drift_ppm},\"max_age_ms\":{max_age_ms}")
+fn one_clock(clock: Reference = right) -> Config {
+  Config { max_faulty: 0, max_drift_ppm: 200, clocks: [clock] }
 }
 
-fn with_server(config: Str = three_clocks(), scenario: fn()) {
+// Three clocks named a, b and c, of which one may be faulty.
+fn three_clocks(a: Reference = right, b: Reference = right, c: Reference = right) -> Config {
+  clocks = [("a", a), ("b", b), ("c", c)].map(((name, clock)) => Reference { ..clock, name })
+  Config { max_faulty: 1, max_drift_ppm: 200, clocks }
+}
+
+fn three_alike(clock: Reference) -> Config { three_clocks(clock, clock, clock) }
+
+// Three right clocks that answer once at the start, and are silent from then on.
+fn heard_once() -> Config { three_alike(faulty(:silent, from_s: 1)) }
+
+fn with_server(config: Config = three_clocks(), scenario: fn()) {
+  with_config_file(json.encode(config), scenario)
+}
+
+fn with_config_file(text: Str, scenario: fn()) {
   scenarios.run(
     main,
     settings: ["--listen", "127.0.0.1:8090", "--config", "clocks.json"],
-    files: [("clocks.json", config)],
+    files: [("clocks.json", text)],
     scenario,
   )
 }
@@ -86,8 +97,6 @@ fn ask_wait(instant: Int) -> Int {
 
 fn Told.width(self) -> Int { @latest - @earliest }
 
-const silent_after_1s = `"faults":[{"effect":"silent","from_s":1,"until_s":20}]`
-
 test "a caller gets a tight range and the clocks behind it" {
   with_server(() => {
     told = ask_time()
@@ -98,8 +107,7 @@ test "a caller gets a tight range and the clocks behind it" {
 }
 
 test "a clock is excluded while it's wrong, and used again once it's right" {
-  jump = `"faults":[{"effect":{"jump_us":-5000},"from_s":2,"until_s":4}]`
-  with_server(three_clocks(b: jump), () => {
+  with_server(three_clocks(b: faulty(:jump_us(-5000), from_s: 2, until_s: 4)), () => {
     wait(3s)
     expect ask_time().sources == "used=a,c excluded=b silent="
     wait(2s)
@@ -108,8 +116,7 @@ test "a clock is excluded while it's wrong, and used again once it's right" {
 }
 
 test "a clock that drifts away never takes the range with it" {
-  drift = `"faults":[{"effect":{"drift_ppm":50}}]`
-  with_server(three_clocks(a: `"offset_us":-100`, b: `"offset_us":100`, c: drift), () => {
+  with_server(three_clocks(off_by(-100), off_by(100), faulty(:drift_ppm(50))), () => {
     for _ in 0..30 {
       _ = ask_time()
       wait(400ms)
@@ -120,7 +127,7 @@ test "a clock that drifts away never takes the range with it" {
 }
 
 test "with no news the range widens, and then the server is unsynchronized until there is some" {
-  with_server(three_clocks(silent_after_1s, silent_after_1s, silent_after_1s), () => {
+  with_server(three_alike(faulty(:silent, from_s: 1, until_s: 20)), () => {
     wait(5s)
     expect 2200 <= ask_time().width() <= 2300
     wait(5s)
@@ -131,7 +138,7 @@ test "with no news the range widens, and then the server is unsynchronized until
 }
 
 test "clocks that all disagree leave the server unsynchronized" {
-  with_server(three_clocks(a: `"offset_us":-9000`, c: `"offset_us":9000`), () => {
+  with_server(three_clocks(a: off_by(-9000), c: off_by(9000)), () => {
     expect send("x now".pad_end(400)) == "x unsynchronized silent=\n"
     expect send("x passed 0") == "x unsynchronized\n"
     expect send("x wait 0") == "x unsynchronized\n"
@@ -148,7 +155,7 @@ test "a step of the wall clock is made good by the next poll" {
 }
 
 test "a slow clock holds up no other, and its delay doesn't make it wrong" {
-  with_server(three_clocks(c: `"delay_ms":3000`), () => {
+  with_server(three_clocks(c: Reference { ..right, delay_ms: 3000 }), () => {
     expect ask_time().sources == "used=a,b excluded= silent=c"
     wait(4s)
     expect ask_time().sources == "used=a,b,c excluded= silent="
@@ -158,17 +165,20 @@ test "a slow clock holds up no other, and its delay doesn't make it wrong" {
 // Moving the wall clock moves the true time, and leaves the server's own clock behind.
 test "the range keeps up with the true time when the server's clock drifts at the limit" {
   step = each(1ms, -1ms)
-  silent = "{silent_after_1s},\"offset_us\":{if step > 0s { -100 } else { 100 }}"
-  with_server(three_clocks(silent, silent, silent), () => {
-    wait(5s)
-    move_clock(step)
-    _ = ask_time()
-  })
+  offset_us = if step > 0s { -100 } else { 100 }
+  with_server(
+    three_alike(Reference { ..faulty(:silent, from_s: 1, until_s: 20), offset_us }),
+    () => {
+      wait(5s)
+      move_clock(step)
+      _ = ask_time()
+    },
+  )
 }
 
 test "the range allows for the drift that the operator states, and for no more" {
   drift_ppm = each(0, 1000, 100_000)
-  with_server(heard_once(drift_ppm), () => {
+  with_server(Config { ..heard_once(), max_drift_ppm: drift_ppm }, () => {
     wait_until_uptime(5s)
     move_clock(each(5us, -5us) * drift_ppm)
 
@@ -180,7 +190,7 @@ test "the range allows for the drift that the operator states, and for no more" 
 test "a wait allows for the drift that the operator states" {
   // The range begins 100 µs and a second's drift before now, and the waiter's clock may run fast.
   (drift_ppm, least) = each((0, 8_900_100), (100_000, 10_000_111))
-  with_server(heard_once(drift_ppm), () => {
+  with_server(Config { ..heard_once(), max_drift_ppm: drift_ppm }, () => {
     wait_until_uptime(1s)
     expect 0 <= ask_wait(true_time() + 8_900_000) - least <= 5
   })
@@ -188,7 +198,7 @@ test "a wait allows for the drift that the operator states" {
 
 test "samples are used for as long as the operator states" {
   max_age_ms = each(2000, 60_000)
-  with_server(heard_once(max_age_ms: max_age_ms), () => {
+  with_server(Config { ..heard_once(), max_age_ms }, () => {
     wait_until_uptime(max_age_ms * 1ms)
     expect ask_time().sources == "used=a,b,c excluded= silent="
     expect send("x now".pad_end(400)) == "x unsynchronized silent=a,b,c\n"
@@ -198,12 +208,9 @@ test "samples are used for as long as the operator states" {
 test "the server puts up with as many liars as the operator states, and no more" {
   max_faulty = each(0..=2)
   liars = each(0..=2)
-  clocks = List.filled_by(5, i => {
-    "\{\"name\":\"c{i}\",\"error_us\":100,\"offset_us\":{if i < liars { 9000 } else { 0 }}}"
-  })
-
-  config = "\{\"max_faulty\":{max_faulty},\"max_drift_ppm\":200,\"clocks\":[{clocks.join(",")}]}"
-  with_server(config, () => {
+  clocks =
+    List.filled_by(5, i => Reference { ..off_by(if i < liars { 9000 } else { 0 }), name: "c{i}" })
+  with_server(Config { max_faulty, max_drift_ppm: 200, clocks }, () => {
     expect send("x passed 0") == if liars <= max_faulty { "x yes\n" } else { "x unsynchronized\n" }
   })
 }
@@ -220,7 +227,7 @@ test "a clock that was wrong counts as faulty until its last sample is too old" 
   ]
   clocks = List.filled_by(5, i => Reference { name: "c{i}", error_us: 100, faults: faults[i] })
   max_faulty = each(1, 2)
-  with_server(json.encode(Config { max_faulty, max_drift_ppm: 200, clocks }), () => {
+  with_server(Config { max_faulty, max_drift_ppm: 200, clocks }, () => {
     wait_until_uptime(6s)
     if max_faulty == 1 {
       expect send("x now".pad_end(400)) == "x unsynchronized silent=\n"
@@ -235,7 +242,7 @@ test "a clock that was wrong counts as faulty until its last sample is too old" 
 
 test "the clocks are polled as often as the operator states" {
   poll_ms = each(50, 1000, 3000)
-  with_server(three_clocks().replace(`"clocks"`, "\"poll_ms\":{poll_ms},\"clocks\""), () => {
+  with_server(Config { ..three_clocks(), poll_ms }, () => {
     wait_until_uptime(poll_ms * 10_500us)
     expect TrueTime.now.calls.size == 3 * 11
   })
@@ -270,7 +277,7 @@ test "with slow, noisy clocks and two liars in five, the range has the true time
 ) {
   clocks = five_clocks(strays, delays, lies)
   config = Config { max_faulty: 2, max_drift_ppm: 200, poll_ms: 300, clocks }
-  with_server(json.encode(config), () => {
+  with_server(config, () => {
     wait(500ms)
     for pause in pauses {
       wait(pause * 1ms)
@@ -292,7 +299,7 @@ test "clocks may take turns to lie, as long as max_age_ms passes between the tur
   })
 
   config = Config { max_faulty: 1, max_drift_ppm: 200, poll_ms: 1000, max_age_ms: 2000, clocks }
-  with_server(json.encode(config), () => {
+  with_server(config, () => {
     wait(500ms + pause * 1ms)
     for _ in 0..16 {
       _ = ask_time()
@@ -302,7 +309,7 @@ test "clocks may take turns to lie, as long as max_age_ms passes between the tur
 }
 
 test "callers who ask together, while the clocks are polled, each get their own true answer" {
-  with_server(three_clocks().replace(`"clocks"`, `"poll_ms":1,"clocks"`), () => {
+  with_server(Config { ..three_clocks(), poll_ms: 1 }, () => {
     // A range is for the moment of the answer, which is when it's asked only with no time in
     // transit.
     sim.set_max_delay(0s)
@@ -430,21 +437,8 @@ test "an old event is stamped under a spare name, which costs no recent stamp" {
 }
 
 test "links outlast an outage, but not a restart" {
-  clock = Reference {
-    name: "only",
-    error_us: 100,
-    faults: [Fault { effect: :silent, from_s: 2, until_s: 5 }],
-  }
-
-  config = Config {
-    max_faulty: 0,
-    max_drift_ppm: 200,
-    poll_ms: 100,
-    max_age_ms: 500,
-    clocks: [clock],
-  }
-
-  with_server(json.encode(config), () => {
+  clock = faulty(:silent, from_s: 2, until_s: 5)
+  with_server(Config { ..one_clock(clock), poll_ms: 100, max_age_ms: 500 }, () => {
     wait_until_uptime(1s)
     expect ask(first_link) == "linked"
     expect ask("link gone 9 9 9 9") == "linked"
@@ -468,7 +462,7 @@ test "links outlast an outage, but not a restart" {
 }
 
 test "a stamp goes by the drift and the reach that the operator states" {
-  with_server(heard_once(drift_ppm: 1000, max_age_ms: 2000), () => {
+  with_server(Config { ..heard_once(), max_drift_ppm: 1000, max_age_ms: 2000 }, () => {
     expect ask("link a 0 0 5000 5000") == "linked"
     expect ask("stamp a 2000000 2000001") == "stamped 2002999..2007002 unknown"
   })
@@ -505,8 +499,7 @@ test "gateways that drift and link at once get true stamps, and never the wrong 
   pauses: Pauses,
   gap: Gap,
 ) {
-  offset = "\"offset_us\":{stray}"
-  with_server(three_clocks(offset, offset, offset), () => {
+  with_server(three_alike(off_by(stray)), () => {
     begun = true_time()
     gateways = List.filled_by(2, i => Gateway {
       name: "g{i}",
@@ -543,8 +536,10 @@ test "a false link changes no other name's stamps, and no answer about the prese
 }
 
 test "when too many clocks lie for a while, stamps on either side of the conflict can be wrong" {
-  (lie, wrong_at, right_at) = each((`"until_s":13`, 0, 26), (`"from_s":13`, 26, 0))
-  ahead = `"faults":[{"effect":{"jump_us":5000000},` + lie + "}]"
+  (ahead, wrong_at, right_at) = each(
+    (faulty(:jump_us(5_000_000), until_s: 13), 0, 26),
+    (faulty(:jump_us(5_000_000), from_s: 13), 26, 0),
+  )
   with_server(three_clocks(ahead, ahead), () => {
     gateway = Gateway { name: "a", zero: true_time(), rate: 0 }
     var events = List<Int>()
@@ -643,8 +638,7 @@ test "the longest list comes whole, but only for a request that's a third of its
 }
 
 test "the names are listed in an outage, and a restart leaves none" {
-  clock = Reference { name: "only", error_us: 100, faults: [Fault { effect: :silent }] }
-  with_server(json.encode(Config { max_faulty: 0, max_drift_ppm: 200, clocks: [clock] }), () => {
+  with_server(one_clock(faulty(:silent)), () => {
     expect ask("now") == "unsynchronized silent=only"
     expect ask("link a 1 2 30 40") == "linked"
     expect ask("names") == "kept a=40"
@@ -669,6 +663,43 @@ test "callers who link, list and unlink together each see their own changes" {
     })
 
     expect ask("names") == "kept stays=99"
+  })
+}
+
+// Every other test's file is written by `json.encode`, which would hide a renamed field.
+test "a hand-written config is read, and takes the defaults for what it leaves out" {
+  text = `{"max_faulty":0,"max_drift_ppm":200,"clocks":[{"name":"a","error_us":100,`
+    + `"faults":[{"effect":"silent","from_s":3}]}]}`
+  with_config_file(text, () => {
+    wait_until_uptime(2500ms)
+    expect TrueTime.now.calls.size == 3
+    wait_until_uptime(12s)
+    expect 0 <= ask_time().width() - (200 + 2 * 10 * 200) <= 5
+    expect ask("now") == "unsynchronized silent=a"
+  })
+}
+
+test "a hand-written config may set the polling, and each of a clock's troubles" {
+  (trouble, at_first, later) = each(
+    (`"offset_us":-9000`, "excluded=c silent=", "excluded=c silent="),
+    (`"delay_ms":2000`, "excluded= silent=c", "excluded= silent="),
+    (`"faults":[{"effect":"silent","from_s":1}]`, "excluded= silent=", "excluded= silent=c"),
+    (
+      `"faults":[{"effect":{"jump_us":9000},"until_s":2}]`,
+      "excluded=c silent=",
+      "excluded= silent=",
+    ),
+    (`"faults":[{"effect":{"drift_ppm":200}}]`, "excluded= silent=", "excluded=c silent="),
+  )
+  text = `{"max_faulty":1,"max_drift_ppm":200,"poll_ms":100,"max_age_ms":5000,"clocks":[`
+    + `{"name":"a","error_us":100},{"name":"b","error_us":100},{"name":"c","error_us":100,`
+    + trouble
+    + "}]}"
+  with_config_file(text, () => {
+    wait_until_uptime(500ms)
+    expect ask_time().sources.ends_with(at_first)
+    wait_until_uptime(6950ms)
+    expect ask_time().sources.ends_with(later)
   })
 }
 
