@@ -1,10 +1,12 @@
-// These tests run the real main on a simulated network and clock.
-import json
+// These tests run the real main on a simulated network and clock. scenes.tests has their helpers.
 import sim
-import server/scenarios {
-  checkpoint, move_clock, send_sigterm, start, udp_connect_to, wait, write_bytes,
+import server/scenarios { checkpoint, move_clock, send_sigterm, start, wait }
+import ./scenes {
+  Delay, Gap, Gateway, Lie, Pauses, Rate, Stray, ask, ask_time, ask_wait, faulty, first_link,
+  five_clocks, heard_once, later_link, link_of_second, off_by, one_clock, other_link, right, send,
+  three_alike, three_clocks, true_time, wait_until_uptime, with_config_file, with_server,
 }
-import ./simulated { Effect, Fault, Offset, Reference, Seconds, TrueTime }
+import ./simulated { Fault, Reference, TrueTime }
 
 // The simulator counts whole milliseconds, and makes up the wall clock's last three digits. To the
 // server that would be drift far beyond its limit, so these tests drop those digits.
@@ -15,87 +17,6 @@ SteadyClock is TrueTime {
 }
 
 with scenarios, TrueTime = SteadyClock {}
-
-// A clock that says it's good to 100 µs, and is. The others are made from it.
-const right = Reference { name: "only", error_us: 100 }
-
-fn off_by(offset_us: Offset) -> Reference { Reference { ..right, offset_us } }
-
-fn faulty(effect: Effect, from_s: Seconds = 0, until_s: Seconds? = none) -> Reference {
-  Reference { ..right, faults: [Fault { effect, from_s, until_s }] }
-}
-
-fn one_clock(clock: Reference = right) -> Config {
-  Config { max_faulty: 0, max_drift_ppm: 200, clocks: [clock] }
-}
-
-// Three clocks named a, b and c, of which one may be faulty.
-fn three_clocks(a: Reference = right, b: Reference = right, c: Reference = right) -> Config {
-  clocks = [("a", a), ("b", b), ("c", c)].map(((name, clock)) => Reference { ..clock, name })
-  Config { max_faulty: 1, max_drift_ppm: 200, clocks }
-}
-
-fn three_alike(clock: Reference) -> Config { three_clocks(clock, clock, clock) }
-
-// Three right clocks that answer once at the start, and are silent from then on.
-fn heard_once() -> Config { three_alike(faulty(:silent, from_s: 1)) }
-
-fn with_server(config: Config = three_clocks(), scenario: fn()) {
-  with_config_file(json.encode(config), scenario)
-}
-
-fn with_config_file(text: Str, scenario: fn()) {
-  scenarios.run(
-    main,
-    settings: ["--listen", "127.0.0.1:8090", "--config", "clocks.json"],
-    files: [("clocks.json", text)],
-    scenario,
-  )
-}
-
-// Sends one datagram, and returns the reply, which is empty if none comes.
-fn send(datagram: Str, client: Str = "client") -> Text {
-  udp_connect_to(client, 8090)
-  write_bytes(client, datagram, 100ms).bytes().utf8_lossy()
-}
-
-// Sends a padded request, and returns the words of its reply that follow the ID.
-fn ask(request: Str, client: Str = "client") -> Text {
-  reply = send("{client} {request}".pad_end(400), client)
-  reply.strip_prefix("{client} ")?.strip_suffix("\n") else panic("not a reply to {request}")
-}
-
-// The true time, as the server's clocks see it.
-fn true_time() -> Int { TrueTime.now().micros() }
-
-// A scene begins a little after the server has, so this counts from the clocks' first poll.
-fn wait_until_uptime(uptime: Duration) {
-  first_poll = TrueTime.now.calls[0].result else panic("no clock was polled")
-  wait(first_poll + uptime - Clock.now().round_down(1ms))
-}
-
-data Told { earliest: Int, latest: Int, sources: Text }
-
-// Asks for the time, and checks that the range has the true time at which it asked.
-fn ask_time(client: Str = "client") -> Told {
-  truth = true_time()
-  words = send("{client} now".pad_end(400), client).words().map(word => copy word)
-  expect words.size == 7 and words[0] == client and words[1] == "time"
-  told = Told {
-    earliest: words[2].to_int() else panic("not a number"),
-    latest: words[3].to_int() else panic("not a number"),
-    sources: words[4..].join(" "),
-  }
-
-  expect told.earliest <= truth <= told.latest
-  told
-}
-
-fn ask_wait(instant: Int) -> Int {
-  send("x wait {instant}").trim().strip_prefix("x sleep ")?.to_int() else panic("no wait was given")
-}
-
-fn Told.width(self) -> Int { @latest - @earliest }
 
 test "a caller gets a tight range and the clocks behind it" {
   with_server(() => {
@@ -166,14 +87,12 @@ test "a slow clock holds up no other, and its delay doesn't make it wrong" {
 test "the range keeps up with the true time when the server's clock drifts at the limit" {
   step = each(1ms, -1ms)
   offset_us = if step > 0s { -100 } else { 100 }
-  with_server(
-    three_alike(Reference { ..faulty(:silent, from_s: 1, until_s: 20), offset_us }),
-    () => {
-      wait(5s)
-      move_clock(step)
-      _ = ask_time()
-    },
-  )
+  clock = Reference { ..faulty(:silent, from_s: 1, until_s: 20), offset_us }
+  with_server(three_alike(clock), () => {
+    wait(5s)
+    move_clock(step)
+    _ = ask_time()
+  })
 }
 
 test "the range allows for the drift that the operator states, and for no more" {
@@ -245,27 +164,6 @@ test "the clocks are polled as often as the operator states" {
   with_server(Config { ..three_clocks(), poll_ms }, () => {
     wait_until_uptime(poll_ms * 10_500us)
     expect TrueTime.now.calls.size == 3 * 11
-  })
-}
-
-type Stray = Int where -100 <= it <= 100
-type Delay = Int where 0 <= it <= 400
-type Lie = Int where -2000 <= it <= 2000
-type Pauses = List<Delay> where 1 <= it.size <= 8
-
-// Five clocks that say they're good to 100 µs. The first two may lie, and the rest use all of that.
-fn five_clocks(strays: [Stray; 5], delays: [Delay; 5], lies: [(Lie, Lie); 2]) -> List<Reference> {
-  List.filled_by(5, i => Reference {
-    name: "c{i}",
-    error_us: 100,
-    offset_us: strays[i],
-    jitter_us: 100 - strays[i].abs(),
-    delay_ms: delays[i],
-    faults: if lies.get(i) is some((jump, rate)) {
-      [Fault { effect: :jump_us(jump) }, Fault { effect: :drift_ppm(rate), from_s: 1 }]
-    } else {
-      []
-    },
   })
 }
 
@@ -347,10 +245,6 @@ test "two ranges are put in order only if they don't overlap" {
   })
 }
 
-const first_link = "link a 20000000 20000100 1800000000000000 1800000000000040"
-const later_link = "link a 22000000 22000020 1800000001999990 1800000002000030"
-const other_link = "link b 500 520 1800000001000000 1800000001000040"
-
 test "gateways link their clocks and stamp and compare their readings" {
   with_server(() => {
     // One link.
@@ -412,12 +306,6 @@ test "gateways link their clocks and stamp and compare their readings" {
   })
 }
 
-fn link_of_second(name: Str, second: Int) -> Text {
-  sent = second * 1_000_000
-  earliest = sent + 1_000_000_000_000_000
-  "link {name} {sent} {sent + 20} {earliest} {earliest + 40}"
-}
-
 test "an old event is stamped under a spare name, which costs no recent stamp" {
   set_time_limit(120s)
   with_server(() => {
@@ -466,31 +354,6 @@ test "a stamp goes by the drift and the reach that the operator states" {
     expect ask("link a 0 0 5000 5000") == "linked"
     expect ask("stamp a 2000000 2000001") == "stamped 2002999..2007002 unknown"
   })
-}
-
-type Rate = Int where -200 <= it <= 200
-type Gap = Int where 0 <= it <= 2000
-
-// A caller's clock, which showed 0 at the true time `zero` and gains `rate` µs a second.
-data Gateway { name: Text, zero: Int, rate: Rate }
-
-fn Gateway.reading_at(self, truth: Int) -> Int { (truth - @zero) * 1_000_000 / (1_000_000 - @rate) }
-
-// A scene's caller only hears a reply long after it was sent. Taking the round trip to be instant
-// gives the tightest link that's true.
-fn Gateway.link(self) {
-  reading = @reading_at(true_time())
-  told = ask_time(@name)
-  expect ask("link {@name} {reading} {reading} {told.earliest} {told.latest}", @name) == "linked"
-}
-
-fn Gateway.check_stamp(self, truth: Int) {
-  words = ask("stamp {@name} {@reading_at(truth)}", @name)
-    .replace("..", " ")
-    .words()
-    .map(word => word.to_int())
-  [none, some(earliest), some(latest)] = words[..] else panic("no range was given")
-  expect earliest <= truth <= latest
 }
 
 test "gateways that drift and link at once get true stamps, and never the wrong order" (
