@@ -2,9 +2,10 @@
 import sim
 import server/scenarios { checkpoint, move_clock, send_sigterm, start, wait }
 import ./scenes {
-  Delay, Gap, Gateway, Lie, Pauses, Rate, Stray, ask, ask_time, ask_wait, faulty, first_link,
-  five_clocks, heard_once, later_link, link_of_second, off_by, one_clock, other_link, right, send,
-  three_alike, three_clocks, true_time, wait_until_uptime, with_config_file, with_server,
+  Delay, Gap, Gateway, Lie, Pauses, Rate, Stray, ask, ask_time, ask_wait, earlier_link, faulty,
+  first_link, five_clocks, heard_once, keep, later_link, link_names, link_of_second, off_by,
+  one_clock, other_link, right, send, slipped_link, three_alike, three_clocks, true_time,
+  wait_until_uptime, with_config_file, with_server,
 }
 import ./simulated { Fault, Reference, TrueTime }
 
@@ -245,59 +246,104 @@ test "two ranges are put in order only if they don't overlap" {
   })
 }
 
-test "gateways link their clocks and stamp and compare their readings" {
+test "one link stamps readings before, during and after its round trip" {
   with_server(() => {
-    // One link.
-    expect ask(first_link) == "linked"
+    keep([first_link])
     expect ask("stamp a 21000000 20000050 19000000")
       == "stamped 1800000000999699..1800000001000242 1799999999999948..1800000000000092 "
         + "1799999998999698..1799999999000241"
+  })
+}
 
-    // Its reach.
+test "a link reaches max_age_ms each way, and only its own name's readings" {
+  with_server(() => {
+    keep([first_link])
     expect ask("stamp a 30000100 30000101 10000000 9999999")
       == "stamped 1800000009997999..1800000010002142 unknown "
         + "1799999989997898..1799999990002041 unknown"
     expect ask("stamp nobody 5") == "stamped unknown"
-    expect ask("link z 100 100 0 0") == "linked"
+  })
+}
+
+test "a stamp that would reach back before 1970 is unknown" {
+  with_server(() => {
+    keep([first_link, "link z 100 100 0 0"])
     expect ask("stamp z 50 200") == "stamped unknown 98..102"
+  })
+}
 
-    // A later link narrows a stamp.
-    expect ask(later_link) == "linked" and ask(later_link) == "linked"
+test "a later link narrows a stamp, and may be repeated" {
+  with_server(() => {
+    keep([first_link, later_link, later_link])
     expect ask("stamp a 21000000") == "stamped 1800000000999768..1800000001000231"
+  })
+}
 
-    // Two gateways.
-    expect ask(other_link) == "linked"
+test "two events are put in order only if their stamps share no instant" {
+  with_server(() => {
+    keep([first_link, later_link, other_link])
     expect ask("stamp b 753") == "stamped 1800000001000231..1800000001000295"
     expect ask("compare a 21000000 b 753") == "overlap"
     expect ask("compare a 21000000 b 754") == "before"
     expect ask("compare b 754 a 21000000") == "after"
     expect ask("compare a 21000000 a 21000001") == "overlap"
+  })
+}
 
-    // A clock that lost a second.
-    expect ask("link a 35000000 35000020 1800000016000000 1800000016000040") == "linked"
+test "a clock that lost a second gets a conflict only where links from both sides reach" {
+  with_server(() => {
+    keep([first_link, later_link, other_link, slipped_link])
     expect ask("stamp a 21000000 28000000 35000010")
       == "stamped 1800000000999768..1800000001000231 conflict 1800000015999988..1800000016000052"
+  })
+}
+
+test "compare reports the first stamp that has no range" {
+  with_server(() => {
+    keep([first_link, later_link, slipped_link])
     expect ask("compare a 28000000 nobody 5") == "conflict"
     expect ask("compare nobody 5 a 28000000") == "unknown"
+  })
+}
 
-    // Bad requests.
+test "a request about links with the wrong arguments is invalid, and changes nothing" {
+  with_server(() => {
+    keep([first_link])
     for request in ["link c 2 1 5 6", "link c 1 2 6 5", "link c.d 1 2 5 6", "unlink"] {
       expect ask(request) == "invalid"
     }
 
     for readings in ["", " -1", " 5".repeat(17)] { expect ask("stamp a{readings}") == "invalid" }
     expect ask("compare a 1 b") == "invalid"
-    expect send("1 stamp b 753") == "1 pad 400\n"
+    expect ask("names") == "kept a=1800000000000040"
+  })
+}
 
-    // The limit on names.
-    for i in 0..61 { expect ask("link n{i} 1 2 3 4") == "linked" }
+test "a stamp that wouldn't fit its request is asked for padding" {
+  with_server(() => {
+    keep([other_link])
+    expect send("1 stamp b 753") == "1 pad 400\n"
+  })
+}
+
+test "a 65th name is refused until another is unlinked" {
+  with_server(() => {
+    keep([first_link, later_link])
+    link_names(63)
     expect ask("link late 100 100 5000 5000") == "full"
     expect ask("stamp late 100") == "stamped unknown"
     expect ask("unlink a") == "unlinked" and ask("unlink a") == "unlinked"
     expect ask("stamp a 21000000") == "stamped unknown"
     expect ask("link late 100 100 5000 5000") == "linked"
+  })
+}
 
-    // The limit on links. These take minutes of the server's time, which makes no link too old.
+test "a name's 4,097th link pushes out its first, even if that was just repeated" {
+  with_server(() => {
+    link_names(63)
+    keep(["link late 100 100 5000 5000"])
+
+    // These take minutes of the server's time, which makes no link too old.
     for n in 100_000_001..=100_004_095 { expect ask("link late {n} {n} {n} {n}") == "linked" }
     expect ask("link late 100 100 5000 5000") == "linked"
     expect ask("stamp late 100") == "stamped 4998..5002"
@@ -440,44 +486,78 @@ test "when callers ask together for more names than there are, just 64 get one" 
   })
 }
 
-test "a caller lists the names, and unlinks a dead one to make room" {
+test "no name is listed until a valid link comes" {
   with_server(() => {
-    // Nothing kept.
     expect ask("names") == "kept"
-    expect ask("names a") == "invalid" and ask("names 1 2") == "invalid"
     expect ask("stamp ghost 5") == "stamped unknown" and ask("link bad 2 1 5 6") == "invalid"
+    expect ask("compare ghost 5 ghost 6") == "unknown"
     expect ask("names") == "kept"
+  })
+}
 
-    // The oldest first.
-    for request in [first_link, other_link, "link z 100 100 0 900"] {
-      expect ask(request) == "linked"
-    }
+test "names with an argument is invalid" {
+  with_server(() => {
+    expect ask("names a") == "invalid" and ask("names 1 2") == "invalid"
+  })
+}
 
+test "the oldest name is listed first" {
+  with_server(() => {
+    keep([first_link, other_link, "link z 100 100 0 900"])
     expect ask("names") == "kept z=900 a=1800000000000040 b=1800000001000040"
+  })
+}
 
-    // A new link, and an old one.
-    for request in [later_link, "link a 5000000 5000020 1799999985000000 1799999985000040"] {
-      expect ask(request) == "linked"
+test "a new link raises its name's time, and an old one doesn't lower it" {
+  with_server(() => {
+    keep([first_link, other_link, "link z 100 100 0 900"])
+    expect ask("names") == "kept z=900 a=1800000000000040 b=1800000001000040"
+    for request in [later_link, earlier_link] {
+      keep([request])
       expect ask("names") == "kept z=900 b=1800000001000040 a=1800000002000030"
     }
+  })
+}
 
+test "listing the names changes no stamp" {
+  with_server(() => {
+    keep([first_link, later_link, earlier_link])
+    expect ask("names") == "kept a=1800000002000030"
     expect ask("stamp a 21000000") == "stamped 1800000000999768..1800000001000231"
+  })
+}
 
-    // Ties, and unlinking.
-    for name in ["g9", "g10", "_x", "Z"] { expect ask("link {name} 1 1 900 900") == "linked" }
+test "names with the same time are listed by their bytes, even after an unlink" {
+  with_server(() => {
+    keep([first_link, other_link, "link z 100 100 0 900"])
+    for name in ["g9", "g10", "_x", "Z"] { keep(["link {name} 1 1 900 900"]) }
     expect ask("unlink a") == "unlinked"
     expect ask("names") == "kept Z=900 _x=900 g10=900 g9=900 z=900 b=1800000001000040"
+  })
+}
 
-    // A dropped link no longer counts.
-    for name in ["Z", "_x", "g10", "g9", "z", "b"] { expect ask("unlink {name}") == "unlinked" }
-    expect ask("link d 1 1 9000 9000") == "linked"
+test "an unlinked name is no longer listed" {
+  with_server(() => {
+    link_names(7)
+    for i in [1, 7, 6, 5, 4, 3, 2] { expect ask("unlink n{i}") == "unlinked" }
+    expect ask("names") == "kept"
+  })
+}
+
+test "a link that was pushed out no longer counts toward its name's time" {
+  with_server(() => {
+    keep(["link d 1 1 9000 9000"])
     for i in 1..=4095 { expect ask("link d {i} {i} {i} {i}") == "linked" }
     expect ask("names") == "kept d=9000"
-    expect ask("link d 4096 4096 4096 4096") == "linked"
+    keep(["link d 4096 4096 4096 4096"])
     expect ask("names") == "kept d=4096"
+  })
+}
 
-    // Recovering from `full`.
-    for i in 1..=63 { expect ask("link n{i} 1 1 {i} {i}") == "linked" }
+test "after full, a caller lists the names and unlinks the oldest to make room" {
+  with_server(() => {
+    keep(["link d 4096 4096 4096 4096"])
+    link_names(63)
     expect ask("link late 1 1 5000 5000") == "full"
     n2_to_n63 = List.filled_by(62, i => "n{i + 2}={i + 2}").join(" ")
     expect ask("names") == "kept n1=1 {n2_to_n63} d=4096"

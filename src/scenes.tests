@@ -116,9 +116,23 @@ pub fn ask_wait(instant: Int) -> Int {
 
 pub fn Told.width(self) -> Int { @latest - @earliest }
 
-// Two links of one gateway, and one of another whose event falls between them.
+// Sends each of these links, and checks that it's kept.
+pub fn keep(links: [Str]) {
+  for link in links { expect ask(link) == "linked" }
+}
+
+// Links the names n1, n2 and so on, each with its number as its time.
+pub fn link_names(count: Int) {
+  for i in 1..=count { keep(["link n{i} 1 1 {i} {i}"]) }
+}
+
+// The links of a gateway named a. Its clock has lost a second by the last one.
+pub const earlier_link = "link a 5000000 5000020 1799999985000000 1799999985000040"
 pub const first_link = "link a 20000000 20000100 1800000000000000 1800000000000040"
 pub const later_link = "link a 22000000 22000020 1800000001999990 1800000002000030"
+pub const slipped_link = "link a 35000000 35000020 1800000016000000 1800000016000040"
+
+// Another gateway's link, made between `first_link` and `later_link`.
 pub const other_link = "link b 500 520 1800000001000000 1800000001000040"
 
 // The link that a gateway makes in that second of its life.
