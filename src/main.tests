@@ -37,6 +37,17 @@ test "a clock is excluded while it's wrong, and used again once it's right" {
   })
 }
 
+test "widening alone brings an excluded clock back" {
+  clock = Reference { ..faulty(:silent, from_s: 1), error_us: 50 }
+  config = three_clocks(clock, clock, Reference { ..clock, offset_us: 1_000_000 })
+  with_server(Config { ..config, max_drift_ppm: 100_000, poll_ms: 2000 }, () => {
+    wait_until_uptime(3s)
+    expect ask_time().sources == "used=a,b excluded=c silent="
+    wait_until_uptime(7s)
+    expect ask_time().sources == "used=a,b,c excluded= silent="
+  })
+}
+
 test "a clock that drifts away never takes the range with it" {
   with_server(three_clocks(off_by(-100), off_by(100), faulty(:drift_ppm(50))), () => {
     for _ in 0..30 {
@@ -352,6 +363,19 @@ test "a name's 4,097th link pushes out its first, even if that was just repeated
   })
 }
 
+test "a late link brings an unlinked name back, without its other links" {
+  with_server(one_clock(right), () => {
+    keep(["link a 100 100 5000 5000", "link a 200 200 9000 9000"])
+    expect ask("stamp a 200") == "stamped conflict"
+    expect ask("unlink a") == "unlinked"
+    expect ask("names") == "kept"
+
+    keep(["link a 100 100 5000 5000"])
+    expect ask("names") == "kept a=5000"
+    expect ask("stamp a 200") == "stamped 5098..5102"
+  })
+}
+
 test "an old event is stamped under a spare name, which costs no recent stamp" {
   set_time_limit(120s)
   with_server(() => {
@@ -648,6 +672,16 @@ test "a hand-written config may set the polling, and each of a clock's troubles"
 
 test "a request that's too small for its reply is asked for padding" {
   with_server(() => { expect send("x now") == "x pad 400\n" })
+}
+
+test "a request may have tabs between its words, and zeros before its numbers" {
+  with_server(one_clock(right), () => {
+    expect send("7\torder\t001 002\t3 0004\r\n") == "7 before\n"
+  })
+}
+
+test "a datagram of two lines is one request, and gets one reply" {
+  with_server(one_clock(right), () => { expect send("7 now\n8 now\n") == "7 invalid\n" })
 }
 
 test "a datagram that isn't a request gets no reply" {
