@@ -1,18 +1,18 @@
 #!/usr/bin/env python3
 """Runs examples/gateway.py against the built server, on real sockets and clocks."""
 import contextlib
-import os
 import socket
 import subprocess
 import sys
 import threading
 import time
-import traceback
 from concurrent.futures import ThreadPoolExecutor
 
-from harness import EXAMPLE, HOUR, SECOND, fresh_server, printed_stamps, udp_socket
+from harness import (
+    EXAMPLE, HOUR, PORT, SECOND, fresh_server, passes, printed_stamps, read_clock, true_time,
+    udp_socket,
+)
 
-PORT = int(os.environ["PORT"])
 CASES = []
 
 
@@ -21,14 +21,10 @@ def case(check):
     return check
 
 
-def true_time():
-    return time.time_ns() // 1000
-
-
 def clock_offset():
     """Returns how far the true time is ahead of the example's clock, to within 20 µs."""
     while True:
-        before, reading, after = true_time(), time.monotonic_ns() // 1000, true_time()
+        before, reading, after = true_time(), read_clock(), true_time()
         if after - before < 20:
             return before - reading
 
@@ -193,7 +189,7 @@ def an_outage_during_the_watch_unlinks_nothing():
     with fresh_server([{"effect": "silent", "from_s": 3}], poll_ms=100, max_age_ms=500) as server:
         old = link_old_names(server)
         time.sleep(1)
-        check_failed(run_example(server.address[1]), "the server is unsynchronized")
+        check_failed(run_example(server.port), "the server is unsynchronized")
         assert server.names() == old
 
 
@@ -260,15 +256,6 @@ def a_conflict_is_explained():
         run = run_example(relay.port)
         check_failed(run, "conflict")
         assert "a link was false" in run.stderr and relay.count("link") == 2, run
-
-
-def passes(check):
-    try:
-        check()
-        return True
-    except Exception:
-        print(f"{check.__name__} failed:\n{traceback.format_exc()}", file=sys.stderr)
-        return False
 
 
 # The cases mostly wait, so they run side by side.

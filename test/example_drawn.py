@@ -16,7 +16,7 @@ import time
 from collections import namedtuple
 from unittest import mock
 
-from harness import EXAMPLE, HOUR, SECOND, fresh_server, printed_stamps, times_in
+from harness import EXAMPLE, HOUR, SECOND, fresh_server, passes, printed_stamps, times_in
 
 START = 1_800_000_000 * SECOND
 TEN_MINUTES = 600 * SECOND
@@ -70,7 +70,7 @@ class World:
         if request == ["now"]:
             told = self.now + self.clock_error()
             return f"time {told - 100} {told + 100} used=only excluded= silent=".split()
-        return self.server.ask(" ".join(request))
+        return self.server.ask(" ".join(request), 1200)
 
     def try_linking(self, name):
         """Links another gateway, whose clock shows the true time, if it can get a range."""
@@ -339,16 +339,15 @@ def check_refusals(world):
     assert world.status == 0 or not world.stdout, "it printed answers that it can't stand by"
 
 
-def passes(check, seed, server):
-    world = World(server, random.Random(seed))
-    try:
-        check(world)
-        return True
-    except Exception as failure:
-        print(f"{check.__name__} failed for seed {seed}: {failure!r}", file=sys.stderr)
-        for at, request, reply in world.log[-30:]:
-            print(f"  {at - START:>9} {' '.join(request)[:99]} -> {' '.join(reply)[:99]}")
-        return False
+def holds_for_seeds(check, count, server):
+    """Stops at the first seed that fails, and prints the end of its run."""
+    for seed in range(count):
+        world = World(server, random.Random(seed))
+        if not passes(check, world, detail=f" for seed {seed}"):
+            for at, request, reply in world.log[-30:]:
+                print(f"  {at - START:>9} {' '.join(request)[:99]} -> {' '.join(reply)[:99]}")
+            return False
+    return True
 
 
 # Each check, and how many seeds it gets.
@@ -361,5 +360,5 @@ CHECKS = {
 }
 
 with fresh_server() as built:
-    results = [all(passes(check, seed, built) for seed in range(n)) for check, n in CHECKS.items()]
+    results = [holds_for_seeds(check, count, built) for check, count in CHECKS.items()]
 sys.exit(0 if all(results) else 1)
