@@ -1,17 +1,12 @@
 #!/usr/bin/env python3
 """Runs examples/gateway.py against the built server, on real sockets and clocks."""
-import contextlib
-import socket
-import subprocess
 import sys
 import threading
 import time
 from concurrent.futures import ThreadPoolExecutor
 
-from harness import (
-    EXAMPLE, HOUR, PORT, SECOND, fresh_server, passes, printed_stamps, read_clock, true_time,
-    udp_socket,
-)
+from example_harness import Relay, check_failed, check_succeeded, run_example
+from harness import HOUR, PORT, SECOND, fresh_server, passes, true_time
 
 CASES = []
 
@@ -19,78 +14,6 @@ CASES = []
 def case(check):
     CASES.append(check)
     return check
-
-
-def clock_offset():
-    """Returns how far the true time is ahead of the example's clock, to within 20 µs."""
-    while True:
-        before, reading, after = true_time(), read_clock(), true_time()
-        if after - before < 20:
-            return before - reading
-
-
-class Relay:
-    """Passes requests on to a server. `meddle` sees each one's words before the server does."""
-
-    def __init__(self, server, meddle=lambda relay, words: None, port=0):
-        self.server, self.meddle = server, meddle
-        self.requests = []  # the words of each, after its ID
-        self.replies = []
-        self.deliver = lambda reply: [reply]  # what the caller gets in place of each reply
-        self.socket = udp_socket()
-        self.socket.bind(("127.0.0.1", port))
-        self.socket.settimeout(0.05)
-        self.port = self.socket.getsockname()[1]
-        self.is_open = True
-        self.thread = threading.Thread(target=self.serve)
-
-    def __enter__(self):
-        self.thread.start()
-        return self
-
-    def __exit__(self, *_):
-        self.is_open = False
-        self.thread.join()
-        self.socket.close()
-
-    def serve(self):
-        while self.is_open:
-            with contextlib.suppress(socket.timeout):
-                datagram, sender = self.socket.recvfrom(65_536)
-                self.requests.append(datagram.decode().split()[1:])
-                self.meddle(self, self.requests[-1])
-                self.replies.append(self.server.exchange(datagram))
-                for reply in self.deliver(self.replies[-1]):
-                    self.socket.sendto(reply, sender)
-
-    def count(self, command):
-        return sum(words[0] == command for words in self.requests)
-
-
-def run_example(port):
-    began = time.monotonic()
-    command = [sys.executable, EXAMPLE, "127.0.0.1", str(port)]
-    run = subprocess.run(command, capture_output=True, text=True, timeout=60)
-    run.seconds = time.monotonic() - began
-    return run
-
-
-def check_succeeded(run, relay):
-    """Each stamp has its order's true time, and the example's name is gone."""
-    assert run.returncode == 0, run
-    stamps, offset = printed_stamps(run.stdout), clock_offset()
-    asked = [words[1:] for words in relay.requests if words[0] == "stamp"]
-    names = [
-        name
-        for name, *readings in asked
-        if all(first <= int(x) + offset <= last for x, (first, last) in zip(readings, stamps))
-    ]
-    assert names, f"these aren't the orders' true times: {run}"
-    assert not set(names) & set(relay.server.names()), run
-
-
-def check_failed(run, reason):
-    assert run.returncode == 1 and reason in run.stderr and "Traceback" not in run.stderr, run
 
 
 def link_at(server, name, instant):
@@ -111,17 +34,20 @@ def one_place_is_enough():
     with fresh_server() as server, Relay(server) as relay:
         old = link_old_names(server)
         run = run_example(relay.port)
-        check_succeeded(run, relay)
+        check_succeeded(run, server, relay.requests)
         assert run.seconds >= 5 and old.keys() & run.stderr.split() == {"n1"}, run
         assert list(server.names().items()) == list(old.items())[1:]
 
 
 @case
 def eight_copies_take_eight_places_at_most():
-    with fresh_server() as server, Relay(server) as relay, ThreadPoolExecutor(8) as copies:
+    def run_copy(server):
+        with Relay(server) as relay:
+            check_succeeded(run_example(relay.port), server, relay.requests)
+
+    with fresh_server() as server, ThreadPoolExecutor(8) as copies:
         old = link_old_names(server)
-        for run in list(copies.map(run_example, [relay.port] * 8)):
-            check_succeeded(run, relay)
+        list(copies.map(run_copy, [server] * 8))
         assert set(list(old.items())[8:]) <= server.names().items() <= old.items()
 
 
@@ -179,7 +105,7 @@ def old_names_that_are_alive_keep_their_links():
 def only_the_oldest_dead_name_goes():
     with fresh_server() as server:
         run, relay, links = run_among_live_names(server, dead={"n7", "n9"})
-        check_succeeded(run, relay)
+        check_succeeded(run, server, relay.requests)
         del links["n7"]
         check_links_kept(server, links)
 
@@ -196,12 +122,12 @@ def an_outage_during_the_watch_unlinks_nothing():
 @case
 def another_runs_replies_dont_count():
     with fresh_server() as server, Relay(server) as relay:
-        check_succeeded(run_example(relay.port), relay)
+        check_succeeded(run_example(relay.port), server, relay.requests)
         copies = relay.replies.copy()
         time.sleep(1)
         relay.requests.clear()
         relay.deliver = lambda reply: [*copies, reply]
-        check_succeeded(run_example(relay.port), relay)
+        check_succeeded(run_example(relay.port), server, relay.requests)
 
 
 @case
@@ -217,7 +143,7 @@ def the_server_may_start_a_second_late():
         running = background.submit(run_example, PORT + 1)
         time.sleep(1)
         with fresh_server() as server, Relay(server, port=PORT + 1) as relay:
-            check_succeeded(running.result(), relay)
+            check_succeeded(running.result(), server, relay.requests)
 
 
 def forgetting_before(command, times):
@@ -232,7 +158,7 @@ def forgetting_before(command, times):
 def forgotten_links_are_made_again():
     for command in ["stamp", "compare"]:
         with fresh_server() as server, Relay(server, forgetting_before(command, times=1)) as relay:
-            check_succeeded(run_example(relay.port), relay)
+            check_succeeded(run_example(relay.port), server, relay.requests)
 
 
 @case

@@ -16,7 +16,8 @@ import time
 from collections import namedtuple
 from unittest import mock
 
-from harness import EXAMPLE, HOUR, SECOND, fresh_server, passes, printed_stamps, times_in
+from example_harness import EXAMPLE, Run, check_failed, check_succeeded
+from harness import HOUR, SECOND, fresh_server, passes, times_in
 
 START = 1_800_000_000 * SECOND
 TEN_MINUTES = 600 * SECOND
@@ -117,7 +118,7 @@ class World:
 
     def run_example(self):
         stdout, stderr = io.StringIO(), io.StringIO()
-        self.status = 0
+        began, status = self.now, 0
         fakes = {
             "socket": mock.Mock(socket, socket=lambda *_: self, timeout=socket.timeout),
             "time": mock.Mock(
@@ -138,8 +139,8 @@ class World:
             except SystemExit as end:
                 if isinstance(end.code, str):
                     print(end.code, file=sys.stderr)
-                self.status = 1 if isinstance(end.code, str) else end.code or 0
-        self.stdout, self.stderr = stdout.getvalue(), stderr.getvalue()
+                status = 1 if isinstance(end.code, str) else end.code or 0
+        self.run = Run(status, stdout.getvalue(), stderr.getvalue(), (self.now - began) / SECOND)
 
     def asked(self, command):
         return [exchange for exchange in self.log if exchange.request[0] == command]
@@ -148,17 +149,7 @@ class World:
         return self.asked("link")[0].request[1]
 
     def check_succeeded(self):
-        assert self.status == 0, "it should have succeeded"
-        readings = self.asked("stamp")[-1].request[2:]
-        stamps = printed_stamps(self.stdout)
-        for reading, (earliest, latest) in zip(readings, stamps, strict=True):
-            assert earliest <= self.boot + int(reading) <= latest, "a stamp is false"
-        for other, line in zip(stamps[1:], self.stdout.splitlines()[3:]):
-            assert line.endswith("before") == (stamps[0][1] < other[0]), "its lines disagree"
-        assert self.own_name() not in self.server.names(), "its name is still kept"
-
-    def check_failed(self, reason):
-        assert self.status == 1 and reason in self.stderr, f"it should have said: {reason}"
+        check_succeeded(self.run, self.server, [e.request for e in self.log], self.boot)
 
 
 def fill_with_gateways(world, is_cut_off):
@@ -214,7 +205,7 @@ def check_recovery(world):
     unlinks = [e for e in world.asked("unlink") if e.request[1] != world.own_name() and e.reply]
     gone = [exchange.request[1] for exchange in unlinks]
     assert not live.intersection(gone), "a live gateway lost its links"
-    assert all(name in world.stderr.split() for name in gone), "it unlinked a name in silence"
+    assert all(name in world.run.stderr.split() for name in gone), "it unlinked a name in silence"
     heard = [exchange for exchange in world.log if exchange.reply]
     for unlink in unlinks:
         earlier = heard[: heard.index(unlink)]
@@ -225,10 +216,10 @@ def check_recovery(world):
     told = [int(exchange.reply[1]) for exchange in world.asked("now") if "time" in exchange.reply]
     if all(told[0] - at <= TEN_MINUTES for at in times_in(first.reply).values()):
         assert not gone and not later, "it watched, or unlinked, with no name old"
-        return world.check_failed("no room")
+        return check_failed(world.run, "no room")
     if trouble == "outage":
         assert not gone, "it unlinked a name after an outage"
-        return world.check_failed("the server is unsynchronized")
+        return check_failed(world.run, "the server is unsynchronized")
 
     (second,) = later
     watch = [e.at for e in [first, *world.asked("now"), second] if first.at <= e.at <= second.at]
@@ -240,7 +231,7 @@ def check_recovery(world):
     assert gone == unchanged[: len(gone)], "those aren't the oldest dead names"
     if not any(exchange.reply == ["linked"] for exchange in world.asked("link")):
         assert gone == unchanged, "it gave up with a dead name left"
-        world.check_failed("no room")
+        check_failed(world.run, "no room")
     elif "ahead" not in trouble:  # Otherwise its links are as wrong as the clock.
         world.check_succeeded()
 
@@ -283,7 +274,7 @@ def check_restart(world):
     world.run_example()
     if downtime < HOUR:
         return world.check_succeeded()
-    world.check_failed("the server doesn't answer")
+    check_failed(world.run, "the server doesn't answer")
     assert 4.5 <= (world.now - went_down[0]) / SECOND <= 6, "it didn't wait about five seconds"
 
 
@@ -298,7 +289,7 @@ def check_forgetting(world):
     unknown = [i for i, exchange in enumerate(world.log) if "unknown" in exchange.reply]
     questions = [world.log[i].request for i in unknown]
     if unknown and questions[-1] in questions[:-1]:
-        world.check_failed("orders have no stamp")
+        check_failed(world.run, "orders have no stamp")
         del unknown[-1], questions[-1]
     else:
         world.check_succeeded()
@@ -328,15 +319,15 @@ def check_refusals(world):
     assert world.own_name() not in world.server.names(), "its name is still kept"
     said = {word for exchange in world.log for word in exchange.reply}
     if "conflict" in said:
-        world.check_failed("conflict")
+        check_failed(world.run, "conflict")
         assert "conflict" in world.log[-2].reply, "it tried to clear a conflict"
     elif refused := said & {"unsynchronized", "invalid", "pad"}:
-        world.check_failed(refused.pop())
+        check_failed(world.run, refused.pop())
     elif "unknown" in world.log[-2].reply:
-        world.check_failed("orders have no stamp")
+        check_failed(world.run, "orders have no stamp")
     else:
         world.check_succeeded()
-    assert world.status == 0 or not world.stdout, "it printed answers that it can't stand by"
+    assert world.run.status == 0 or not world.run.stdout, "it printed answers, and then failed"
 
 
 def holds_for_seeds(check, count, server):

@@ -9,7 +9,6 @@ import tempfile
 import time
 import traceback
 
-EXAMPLE = os.path.join(os.path.dirname(__file__), "..", "examples", "gateway.py")
 PORT = int(os.environ["PORT"])
 SECOND = 1_000_000
 HOUR = 3600 * SECOND
@@ -106,11 +105,3 @@ def fresh_server(faults=(), **limits):
     """Runs the built server with one clock, which is right apart from `faults`."""
     clock = {"name": "only", "error_us": 100, "faults": faults}
     return running_server({"max_faulty": 0, "max_drift_ppm": 200, "clocks": [clock], **limits})
-
-
-def printed_stamps(stdout):
-    """Checks the form of the example's five lines, and returns the three ranges in them."""
-    labels, answers = zip(*(line.split(": ") for line in stdout.splitlines()))
-    assert labels == ("order 1", "order 2", "order 3", "order 1 against 2", "order 1 against 3")
-    assert all(answer in ("before", "overlap") for answer in answers[3:]), answers[3:]
-    return [tuple(map(int, stamp.split(".."))) for stamp in answers[:3]]

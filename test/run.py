@@ -6,8 +6,9 @@ import sys
 import time
 from concurrent.futures import ThreadPoolExecutor
 
+from example_harness import Relay, check_succeeded, run_example
 from harness import (
-    EXAMPLE, HOUR, PORT, config_file, passes, read_clock, running_server, server_command, true_time,
+    HOUR, PORT, config_file, passes, read_clock, running_server, server_command, true_time,
     udp_socket,
 )
 
@@ -88,14 +89,8 @@ def a_wait_is_long_enough(server):
 
 
 def the_example_gets_true_stamps(server):
-    before = true_time()
-    command = [sys.executable, EXAMPLE, *map(str, server.address)]
-    lines = subprocess.check_output(command, text=True, timeout=60).splitlines()
-    after = true_time()
-    for line in lines[:3]:
-        earliest, latest = map(int, line.split()[2].split(".."))
-        assert earliest <= after and before <= latest, lines
-    assert len(lines) == 5 and not any(line.endswith("after") for line in lines), lines
+    with Relay(server) as relay:
+        check_succeeded(run_example(relay.port), server, relay.requests)
 
 
 def link(server, name):
