@@ -5,8 +5,10 @@ import threading
 import time
 from concurrent.futures import ThreadPoolExecutor
 
-from example_harness import Relay, check_failed, check_succeeded, run_example
-from harness import HOUR, PORT, SECOND, fresh_server, passes, true_time
+from example_harness import (
+    Relay, check_failed, check_five_lines, check_succeeded, clock_offset, own_names, run_example,
+)
+from harness import HOUR, PORT, SECOND, fresh_server, passes, read_clock, true_time
 
 CASES = []
 
@@ -21,12 +23,24 @@ def link_at(server, name, instant):
     assert server.ask(f"link {name} {instant} {instant} {instant} {instant}") == ["linked"]
 
 
-def link_old_names(server, age=HOUR):
-    start = true_time() - age
-    times = {f"n{i}": start + i * SECOND for i in range(1, 65)}
+def link_names(server, first, step):
+    """Links n1 to n64, each `step` later than the last, and returns their TIMEs."""
+    times = {f"n{i + 1}": first + i * step for i in range(64)}
     for name, instant in times.items():
         link_at(server, name, instant)
     return times
+
+
+def link_old_names(server, age=HOUR):
+    return link_names(server, true_time() - age + SECOND, step=SECOND)
+
+
+def with_range(reply, change):
+    """Returns the reply, with `change` applied to its two ends if it has a range."""
+    request_id, kind, *words = reply.decode().split()
+    if kind == "time":
+        words[:2] = map(str, change(int(words[0]), int(words[1])))
+    return " ".join([request_id, kind, *words]).encode()
 
 
 @case
@@ -111,6 +125,60 @@ def only_the_oldest_dead_name_goes():
 
 
 @case
+def a_name_whose_time_changes_is_alive_even_if_it_is_still_old():
+    def change_two_times(reply):
+        if relay.requests[-1] == ["names"] and relay.count("names") == 1:
+            assert server.ask("unlink n1") == ["unlinked"]
+            assert server.ask("link n1 1 1 5 5") == ["linked"]
+            link_at(server, "n2", old["n2"] + 1)
+        return [reply]
+
+    with fresh_server() as server, Relay(server) as relay:
+        old = link_old_names(server)
+        relay.deliver = change_two_times
+        check_succeeded(run_example(relay.port), server, relay.requests)
+        del old["n3"]
+        assert server.names() == {**old, "n1": 5, "n2": old["n2"] + 1}
+
+
+EARLIEST, LATEST = 1_800_000_000_000_000, 1_800_000_060_000_000
+
+
+def with_fixed_range(reply):
+    return [with_range(reply, lambda *_: (EARLIEST, LATEST))]
+
+
+@case
+def a_name_of_exactly_ten_minutes_is_not_old():
+    with fresh_server() as server, Relay(server) as relay:
+        times = link_names(server, 1_799_999_400_000_000, step=0)
+        relay.deliver = with_fixed_range
+        check_failed(run_example(relay.port), "no room")
+        assert relay.count("names") == 1 and server.names() == times
+
+
+@case
+def a_name_of_ten_minutes_and_a_microsecond_is_old():
+    with fresh_server() as server, Relay(server) as relay:
+        times = link_names(server, 1_799_999_399_999_999, step=0)
+        relay.deliver = with_fixed_range
+
+        # The relay's range is true of a world in which the run begins at EARLIEST.
+        offset = EARLIEST - read_clock()
+        check_succeeded(run_example(relay.port), server, relay.requests, offset)
+        del times["n1"]
+        assert server.names() == times
+
+
+@case
+def a_server_that_is_never_synchronized_gets_no_link():
+    with fresh_server([{"effect": "silent"}]) as server, Relay(server) as relay:
+        run = run_example(relay.port)
+        check_failed(run, "the server is unsynchronized")
+        assert not run.stdout and relay.count("link") == 0, run
+
+
+@case
 def an_outage_during_the_watch_unlinks_nothing():
     with fresh_server([{"effect": "silent", "from_s": 3}], poll_ms=100, max_age_ms=500) as server:
         old = link_old_names(server)
@@ -135,6 +203,16 @@ def with_nothing_listening_it_says_so():
     run = run_example(PORT)
     check_failed(run, "the server doesn't answer")
     assert 4.5 <= run.seconds <= 15, run.seconds
+
+
+@case
+def if_only_the_last_unlink_is_lost_it_prints_its_lines_and_fails():
+    with fresh_server() as server, Relay(server) as relay:
+        relay.is_lost = lambda words: words[0] == "unlink"
+        run = run_example(relay.port)
+        check_failed(run, "the server doesn't answer")
+        check_five_lines(run, relay.requests, clock_offset())
+        assert server.names().keys() == own_names(relay.requests)
 
 
 @case
@@ -172,10 +250,8 @@ def links_that_are_always_forgotten_leave_no_stamp():
 @case
 def a_conflict_is_explained():
     def shift_second_time(reply):
-        request_id, kind, *words = reply.decode().split()
-        if kind == "time" and relay.count("now") == 2:
-            words[:2] = [str(int(end) + 5 * SECOND) for end in words[:2]]
-        return [" ".join([request_id, kind, *words]).encode()]
+        shift = 5 * SECOND if relay.count("now") == 2 else 0
+        return [with_range(reply, lambda earliest, latest: (earliest + shift, latest + shift))]
 
     with fresh_server() as server, Relay(server) as relay:
         relay.deliver = shift_second_time

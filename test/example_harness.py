@@ -30,6 +30,7 @@ class Relay:
         self.server, self.meddle = server, meddle
         self.requests = []  # the words of each, after its ID
         self.replies = []
+        self.is_lost = lambda words: False  # whether a request never reaches the server
         self.deliver = lambda reply: [reply]  # what the caller gets in place of each reply
         self.socket = udp_socket()
         self.socket.bind(("127.0.0.1", port))
@@ -53,6 +54,8 @@ class Relay:
                 datagram, sender = self.socket.recvfrom(65_536)
                 self.requests.append(datagram.decode().split()[1:])
                 self.meddle(self, self.requests[-1])
+                if self.is_lost(self.requests[-1]):
+                    continue
                 self.replies.append(self.server.exchange(datagram))
                 for reply in self.deliver(self.replies[-1]):
                     self.socket.sendto(reply, sender)

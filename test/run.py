@@ -29,6 +29,14 @@ def check_wont_start(options, status, reason="", port=PORT):
     assert run.returncode == status and reason in run.stderr and not run.stdout, run
 
 
+def a_config_has_to_be_named():
+    check_wont_start([], 2, "--config")
+
+
+def a_config_has_to_exist():
+    check_wont_start(["--config", "missing.json"], 2, "missing.json")
+
+
 def half_of_the_clocks_cant_be_faulty():
     with config_file({**LARGEST, "max_faulty": 16}) as path:
         check_wont_start(["--config", path], 2, "less than half")
@@ -141,6 +149,8 @@ def every_name_can_be_full(server):
 
 
 STARTING = [
+    a_config_has_to_be_named,
+    a_config_has_to_exist,
     half_of_the_clocks_cant_be_faulty,
     a_misspelled_limit_doesnt_leave_the_default_in_force,
     faults_that_add_up_to_more_than_64_bits_dont_end_the_server,
