@@ -2,6 +2,7 @@
 """Runs examples/gateway.py through drawn troubles, on the clock and network of simulation.py."""
 import errno
 import sys
+from collections import namedtuple
 from functools import partial
 
 from example_harness import check_failed, check_succeeded
@@ -44,68 +45,139 @@ def fill_with_gateways(world):
     return set(live)
 
 
-def check_recovery(world):
-    """Whatever makes names look old, it takes just the room that it needs, from dead ones."""
-    rng, server = world.rng, world.server.built
-    trouble = rng.choice("none ahead was-ahead outage blackout loss rivals leaver".split())
-    begins = START + rng.randrange(SECOND // 100, 4 * SECOND)
-    ends = begins + rng.randrange(SECOND, 4 * SECOND)
+# Each trouble sets itself up in a world. One that passes lasts from `begins` to `ends`, and `dead`
+# has the names that no longer link, the oldest first.
+Plot = namedtuple("Plot", "begins ends dead")
 
-    def is_blackout():
-        return trouble == "blackout" and begins <= world.clock.now < ends
 
-    def is_ahead():
-        return trouble == "ahead" or trouble == "was-ahead" and world.clock.now < begins
+def no_trouble(world, plot):
+    pass
 
-    live = fill_with_gateways(world)
-    world.server.hears_other_gateways = lambda: not is_blackout()
-    dead = [name for name in server.names() if name not in live]
-    world.socket.is_lost = lambda: is_blackout() or trouble == "loss" and rng.random() < 0.2
-    world.server.is_synchronized = lambda: not (trouble == "outage" and begins <= world.clock.now < ends)
-    world.server.clock_error = lambda: HOUR if is_ahead() else 0
-    if trouble == "leaver" and dead:
-        world.clock.at(begins, lambda: server.ask(f"unlink {dead[-1]}"))
 
-    def take_any_free_place(request):
-        if trouble == "rivals" and request[0] == "link" and rng.random() < 0.7:
+def clocks_are_ahead(world, plot):
+    world.server.clock_error = lambda: HOUR
+
+
+def clocks_were_ahead(world, plot):
+    world.server.clock_error = lambda: HOUR if world.clock.now < plot.begins else 0
+
+
+def outage(world, plot):
+    world.server.is_synchronized = lambda: not plot.begins <= world.clock.now < plot.ends
+
+
+def blackout(world, plot):
+    world.socket.is_lost = lambda: plot.begins <= world.clock.now < plot.ends
+    world.server.hears_other_gateways = lambda: not world.socket.is_lost()
+
+
+def some_requests_are_lost(world, plot):
+    world.socket.is_lost = lambda: world.rng.random() < 0.2
+
+
+def rivals_take_free_places(world, plot):
+    def meddle(request):
+        if request[0] == "link" and world.rng.random() < 0.7:
             world.server.try_linking(f"rival-{world.clock.now}")
 
-    world.socket.meddle = take_any_free_place
+    world.socket.meddle = meddle
+
+
+def a_dead_name_leaves(world, plot):
+    if plot.dead:
+        world.clock.at(plot.begins, partial(world.server.built.ask, f"unlink {plot.dead[-1]}"))
+
+
+# The flags say what the example can't be held to under that trouble.
+Trouble = namedtuple("Trouble", "set_up ends_watch delays_watch spoils_links", defaults=[False] * 3)
+TROUBLES = [
+    Trouble(no_trouble),
+    Trouble(clocks_are_ahead, spoils_links=True),
+    Trouble(clocks_were_ahead, spoils_links=True),
+    Trouble(outage, ends_watch=True),
+    Trouble(blackout, delays_watch=True),
+    Trouble(some_requests_are_lost, delays_watch=True),
+    Trouble(rivals_take_free_places),
+    Trouble(a_dead_name_leaves),
+]
+
+
+def answered(world, command):
+    return [exchange for exchange in asked(world, command) if exchange.reply]
+
+
+def others_unlinked(world):
+    """Returns the names, other than its own, that the example unlinked, in order."""
+    names = [exchange.request[1] for exchange in answered(world, "unlink")]
+    return [name for name in names if name != own_name(world)]
+
+
+def earliests_told(world):
+    return [int(exchange.reply[1]) for exchange in asked(world, "now") if "time" in exchange.reply]
+
+
+def old_names(listing, now):
+    return {name: at for name, at in times_in(listing.reply).items() if now - at > TEN_MINUTES}
+
+
+def check_no_harm(world, run, live):
+    """It unlinks no live name, none in silence, and none unless its link has just got `full`."""
+    gone = others_unlinked(world)
+    assert not live.intersection(gone), "a live gateway lost its links"
+    assert all(name in run.stderr.split() for name in gone), "it unlinked a name in silence"
+
+    steps = [e for e in world.socket.log if e.reply and e.request[0] in ("link", "unlink", "names")]
+    for last, step in zip(steps, steps[1:]):
+        if step.request[0] == "unlink" and step.request[1] != own_name(world):
+            assert last.reply == ["full"], "it unlinked a name though it may have had room"
+
+
+def check_watch(world, trouble):
+    """Its two lists are five seconds apart, and it asks `now` once a second between them."""
+    first, second = answered(world, "names")
+    assert second.at - first.at >= 5 * SECOND, "it didn't watch for five seconds"
+    if not trouble.delays_watch:
+        nows = [e.at for e in asked(world, "now") if first.at <= e.at <= second.at]
+        watch = [first.at, *nows, second.at]
+        assert all(b - a <= SECOND for a, b in zip(watch, watch[1:])), "it didn't keep asking now"
+
+
+def check_making_room(world, run, trouble):
+    """It unlinks the oldest dead names until its link is kept, and gives up only with none left."""
+    first, second = answered(world, "names")
+    old = old_names(first, now=min(earliests_told(world)))
+    dead = [name for name, at in times_in(second.reply).items() if old.get(name) == at]
+    gone = others_unlinked(world)
+    assert gone == dead[: len(gone)], "those aren't the oldest dead names"
+    if not any(exchange.reply == ["linked"] for exchange in asked(world, "link")):
+        assert gone == dead, "it gave up with a dead name left"
+        check_failed(run, "no room")
+    elif not trouble.spoils_links:
+        check_succeeded_in(world, run)
+
+
+def check_recovery(world):
+    """Whatever makes names look old, it takes just the room that it needs, from dead ones."""
+    trouble = world.rng.choice(TROUBLES)
+    begins = START + world.rng.randrange(SECOND // 100, 4 * SECOND)
+    ends = begins + world.rng.randrange(SECOND, 4 * SECOND)
+    live = fill_with_gateways(world)
+    dead = [name for name in world.server.built.names() if name not in live]
+    trouble.set_up(world, Plot(begins, ends, dead))
     run = run_in(world)
 
     # First the harm, and then the routine's rule.
-    unlinks = [e for e in asked(world, "unlink") if e.request[1] != own_name(world) and e.reply]
-    gone = [exchange.request[1] for exchange in unlinks]
-    assert not live.intersection(gone), "a live gateway lost its links"
-    assert all(name in run.stderr.split() for name in gone), "it unlinked a name in silence"
-    heard = [exchange for exchange in world.socket.log if exchange.reply]
-    for unlink in unlinks:
-        earlier = heard[: heard.index(unlink)]
-        last = [e for e in earlier if e.request[0] in ("link", "unlink", "names")][-1]
-        assert last.reply == ["full"], "it unlinked a name though it may have had room"
-
-    first, *later = [exchange for exchange in asked(world, "names") if exchange.reply]
-    told = [int(exchange.reply[1]) for exchange in asked(world, "now") if "time" in exchange.reply]
-    if all(told[0] - at <= TEN_MINUTES for at in times_in(first.reply).values()):
-        assert not gone and not later, "it watched, or unlinked, with no name old"
-        return check_failed(run, "no room")
-    if trouble == "outage":
-        assert not gone, "it unlinked a name after an outage"
-        return check_failed(run, "the server is unsynchronized")
-
-    (second,) = later
-    watch = [e.at for e in [first, *asked(world, "now"), second] if first.at <= e.at <= second.at]
-    assert second.at - first.at >= 5 * SECOND, "it didn't watch for five seconds"
-    if trouble not in ("blackout", "loss"):
-        assert all(b - a <= SECOND for a, b in zip(watch, watch[1:])), "it didn't keep asking now"
-    old = {name: at for name, at in times_in(first.reply).items() if min(told) - at > TEN_MINUTES}
-    unchanged = [name for name, at in times_in(second.reply).items() if old.get(name) == at]
-    assert gone == unchanged[: len(gone)], "those aren't the oldest dead names"
-    if not any(exchange.reply == ["linked"] for exchange in asked(world, "link")):
-        assert gone == unchanged, "it gave up with a dead name left"
+    check_no_harm(world, run, live)
+    first, *later = answered(world, "names")
+    if not old_names(first, now=earliests_told(world)[0]):
+        assert not others_unlinked(world) and not later, "it watched, or unlinked, with no name old"
         check_failed(run, "no room")
-    elif "ahead" not in trouble:  # Otherwise its links are as wrong as the clock.
-        check_succeeded_in(world, run)
+    elif trouble.ends_watch:
+        assert not others_unlinked(world), "it unlinked a name after an outage"
+        check_failed(run, "the server is unsynchronized")
+    else:
+        check_watch(world, trouble)
+        check_making_room(world, run, trouble)
 
 
 def check_late_replies(world):
