@@ -1,32 +1,72 @@
 # Time With Honest Bounds
 
-A UDP time server that answers with the earliest and the latest that the time could be. It polls
-several simulated reference clocks, widens each sample as it ages, and spans every instant that at
-most `max_faulty` of them contradict. Unless a majority of the clocks agree on one of those
-instants, it says that it's unsynchronized. It also turns readings of a caller's own clock into
-ranges, so that an event can be stamped with the time at which it happened.
+No clock is exactly right, so two timestamps that are close together may be in the wrong order. An
+exchange needs to know when that can happen. This UDP server never gives a single time. It answers
+with the earliest and the latest that the time could be, and puts two events in order only if their
+ranges don't overlap.
 
-## Running it
+It gets that range by polling several reference clocks, which are simulated. You tell it how many of
+them may be wrong, and how fast a clock may drift. It widens each clock's sample as that ages, and
+leaves out the clocks that the others contradict. If too few agree, it says that it's unsynchronized
+and gives no time.
+
+A caller can also have its own events stamped with the range in which they happened. Such a caller
+is called a *gateway* here, after the machines that take an exchange's orders.
+
+## Trying it
+
+Run this in bash, from the project's top folder. It builds and starts the server, asks it three
+questions, runs the example gateway (which needs Python 3), and stops the server.
 
     stet build
-    tmp/main --listen 127.0.0.1:9123 --config clocks.json
-
-Then, in bash:
-
+    tmp/main --listen 127.0.0.1:9123 --config clocks.json &
+    sleep 1
     exec 3<>/dev/udp/127.0.0.1/9123
     ask() { printf '%-400s' "$*" >&3; head -n 1 <&3; }
     ask 1 now
     ask 2 wait $(( $(date +%s%6N) + 5000 ))
     ask 3 order 10 20 20 30
+    examples/gateway.py 127.0.0.1 9123
+    kill $!
 
-The replies look like these:
+After the build, it prints lines like these, with other numbers:
 
+    listening on 127.0.0.1:9123
     1 time 1799442935139299 1799442935139762 used=gps,atomic,ptp,radio excluded=ntp silent=
     2 sleep 3912
     3 overlap
+    order 1: 1799442935180144..1799442935180677
+    order 2: 1799442935180199..1799442935180732
+    order 3: 1799442935230330..1799442935230883
+    order 1 against 2: overlap
+    order 1 against 3: before
+
+The first reply gives the range, in microseconds since 1970, and the clocks behind it. The second
+says how many microseconds to wait until an instant 5 ms ahead has definitely passed. The third says
+that the ranges 10 to 20 and 20 to 30 can't be put in order. The gateway then stamps three orders,
+of which the first two came too close together to tell which was first. The IDs 1, 2 and 3 will do
+by hand, but a program needs [random ones](#the-protocol).
 
 In [clocks.json](clocks.json), `ntp` is always a second ahead, `radio` drifts away after 10 seconds
-and `ptp` falls silent after 30. From about 40 to 60 seconds, that leaves the server unsynchronized.
+and `ptp` falls silent after 30. So if you leave the server running, it's unsynchronized from about
+40 to 60 seconds.
+
+## The config file
+
+The file is JSON. Its first two fields are the limits that the server's answers rely on.
+
+| Field | Meaning |
+|-|-|
+| `max_faulty` | How many different clocks may be wrong within any stretch of `max_age_ms`, even if they take turns. It has to be less than half of them |
+| `max_drift_ppm` | How far a second on the server's monotonic clock, or a caller's, may be from a true one, in µs. At most 100,000 |
+| `poll_ms` | The pause between one clock's samples, 1,000 by default |
+| `max_age_ms` | A clock counts as silent once its latest sample is older than this, 10,000 by default. It's also how far a link reaches |
+| `clocks` | 1 to 32 clocks, each with a `name` and the `error_us` that it says it's within |
+
+A simulated clock reads the host's wall clock, which stands for the true time. It may have an
+`offset_us`, a `jitter_us`, a `delay_ms` and `faults`. A fault lasts from `from_s` until `until_s`
+after the server starts (by default, always), and its `effect` is `"silent"`, `{"jump_us": N}` or
+`{"drift_ppm": N}`.
 
 ## The protocol
 
@@ -50,9 +90,13 @@ A request is one datagram of words, and its reply is one line. Times are microse
   kept.
 - Wrong arguments get `ID invalid`, before any other answer, and change nothing. That includes a
   SENT after its RECEIVED, and an EARLIEST after its LATEST.
-- An ID is 1 to 32 letters, digits, dashes or underscores. Use a new one for each request, which no
-  earlier run has used either, so that a late reply isn't taken for a fresh one. If no reply comes,
-  ask again.
+- An ID is 1 to 32 letters, digits, dashes or underscores. **Never use one twice, even in another
+  run,** and ignore every reply but the one with your request's ID. A late reply to an earlier run
+  can reach you, and an old `time` makes a false link, with no warning. A count that starts again in
+  each run won't do, and nor will a process ID or the monotonic clock, which repeat after a reboot.
+  Use 16 random bytes in hex.
+- If no reply comes, ask again. While the server is down, your socket may report an error, such as
+  a refused connection. Treat that as a lost datagram: wait, and ask again.
 - A reply is at most three times the size of its request, and one that wouldn't fit is replaced by
   `ID pad 400`. So pad requests with spaces to 400 bytes, which is always enough except for `names`.
   A request may have up to 1,200.
@@ -67,54 +111,59 @@ A request is one datagram of words, and its reply is one line. Times are microse
 
 ## Stamping events by your own clock
 
-A gateway's routine is this:
+A gateway reads its own monotonic clock at each event, and has the server turn those readings into
+ranges afterwards. For that, it sends *links*, each of which ties two readings of its clock to a
+range that the server gave it. Its routine has these steps, and the sections after them say what can
+go wrong.
 
-1. **Choose a NAME** for your monotonic clock. It's formed like an ID, and has nothing to do with
-   the reference clocks' names. **Take a new one whenever that clock restarts,** as at a reboot, or
-   stops, as in a suspend. Otherwise old links count for new readings, and a stamp can be wrong with
-   no warning.
-2. **Link it.** Read the clock (SENT), ask `now`, read the clock again (RECEIVED), and send `link`
-   with both readings and the range. Readings are whole microseconds, rounded down, with the same
-   limits as times. If `now` gives no range, try again later. Go on linking, say once a second.
-   **Try at least every two seconds,** however large `max_age_ms` is, or others may take you for
-   dead. If `max_age_ms` is less than that, link at least once in each.
-3. **Read the clock at each event,** and keep the reading. That needs no request.
-4. **Ask `stamp` or `compare`,** best after the next link, which may narrow the stamp. If you're
-   told `unsynchronized`, keep the readings and ask later. A restart of the server forgets all
-   links, so after `unknown` from either, link and ask once more. If that fails too, report that the
-   event has no stamp.
-
-   A new link doesn't reach an old event. **For that, use a spare name,** which is new and yours
-   alone. Send just the old links that reach the event under it, ask, and unlink it afterwards.
-   Those are all the links that count for the reading, as set out below. Under your own name, they
-   could push out your recent links. Be quick, since a spare name takes one of the 64 places, and
-   its old links can make it look dead.
+1. **Choose a NAME** for your clock. It's formed like an ID, and has nothing to do with the
+   reference clocks' names.
+2. **Link it, and go on linking,** say once a second. Read the clock (SENT), ask `now`, read the
+   clock again (RECEIVED), and send `link` with both readings and the range. If `now` gives no
+   range, try again later.
+3. **Read the clock at each event,** and keep the reading. That needs no request. Readings are whole
+   microseconds, rounded down, with the same limits as times.
+4. **Ask `stamp` or `compare`,** best after the next link, which may narrow the stamp. After
+   `unsynchronized`, keep the readings and ask later. After `unknown`, link and ask once more, since
+   a restart of the server forgets all links. If that fails too, report that the event has no stamp.
 5. **`unlink` a name** once its events are stamped, including one from before your clock restarted.
-   The server keeps 64 names at most, and a link for a further one gets `full` and changes nothing.
-6. **After `full`, make room by unlinking a dead name.** A name's TIME is about when its gateway
-   last asked for the time. But after an outage, or while the clocks are ahead, a live name looks
-   old too, and unlinking it loses its links. So:
-   - Ask `names`, padded to 1,200 bytes. If no TIME is over ten minutes behind your `now`, send
-     your link once more, and stop if there's still no room.
-   - Otherwise watch for five seconds, asking `now` at least once a second, and list the names
-     again. Don't count time in which the server doesn't answer. If any `now` gets no range, unlink
-     nothing, say so, and stop.
-   - A name is dead only if it's over ten minutes old, and has the same TIME in both lists.
-   - Send your link again, as a place may have come free. While it gets `full`, unlink one dead
-     name, the oldest first, report which, and send the link again. Stop at `linked`.
-7. **After `conflict`, report it.** Either a link was false, as when more than `max_faulty` clocks
-   were wrong, or your clock broke the limit on drift. **Stamps on either side of a conflict can be
-   wrong with no warning,** even once the clocks have recovered: false links that agree with each
-   other give an ordinary stamp. Don't clear the conflict by unlinking, or by taking a new name.
-   Nothing shows which links are false, so that only hides it.
+6. **After `full`, [make room](#making-room)** by unlinking a dead name.
+7. **After `conflict`, [report it](#what-a-conflict-means).**
 
-**Never use an ID twice, even in another run,** and ignore every reply but the one with your
-request's ID. A late reply to an earlier run can reach you, and an old `time` makes a false link,
-with no warning. A count that starts again in each run won't do, and nor will a process ID or the
-monotonic clock, which repeat after a reboot. 16 random bytes in hex will.
+[examples/gateway.py](examples/gateway.py) follows these steps for three orders. It exits with 0
+only if every order got a range and every comparison an answer. Otherwise it says why on standard
+error, and exits with 1. It speaks only IPv4, and needs each reply within half a second. It gives up
+on a server that hasn't answered for about five seconds.
 
-While the server is down, your socket may report an error, such as a refused connection. Treat that
-as a lost datagram: wait, and ask again. The example gives up after about five seconds.
+### Keeping your links true and alive
+
+- **Take a new name whenever your clock restarts,** as at a reboot, or stops, as in a suspend.
+  Otherwise old links count for new readings, and a stamp can be wrong with no warning.
+- **Try to link at least every two seconds,** however large `max_age_ms` is, or others may take you
+  for dead. If `max_age_ms` is less than that, link at least once in each.
+- **Keep a copy of your links** until their events are stamped, since the server can lose them.
+
+### Stamping an old event
+
+A new link doesn't reach an old event. For that, use a spare name, which is new and yours alone.
+Send under it just the old links that [count for the reading](#how-a-reading-x-is-stamped), all of
+them, then ask, and unlink it afterwards. Under your own name, they could push out your recent
+links. Be quick, since a spare name takes up a place, and its old links can make it look dead.
+
+### Making room
+
+The server keeps 64 names at most, and a link for a further one gets `full` and changes nothing. A
+name's TIME is about when its gateway last asked for the time. But after an outage, or while the
+clocks are ahead, a live name looks old too, and unlinking it loses its links. So take these steps:
+
+1. Ask `names`. If no TIME is over ten minutes behind your `now`, send your link once more, and stop
+   if there's still no room.
+2. Otherwise watch for five seconds, asking `now` at least once a second, and list the names again.
+   Don't count time in which the server doesn't answer. If any `now` gets no range, unlink nothing,
+   say so, and stop.
+3. Take a name for dead only if it's over ten minutes old, and has the same TIME in both lists.
+4. Send your link again, as a place may have come free. While it gets `full`, unlink one dead name,
+   the oldest first, report which, and send the link again. Stop at `linked`.
 
 **No list can prove a name dead.** A live gateway can still lose its links if its name looks over
 ten minutes old, and none of its links raises its TIME between the two lists. That happens if it's
@@ -122,21 +171,17 @@ paused or cut off, if its datagrams are lost, or if the server is unsynchronized
 between the watcher's `now`s. A link that arrives after the second list doesn't save it either, and
 is lost with the rest, as are those that arrive before a repeat or a late copy of the `unlink`. A
 name that you've stopped linking, such as one from before your clock restarted, counts as dead after
-ten minutes. And nothing makes another caller follow this routine. So keep a copy of your links
-until their events are stamped.
+ten minutes. And nothing makes another caller follow these steps.
 
-[examples/gateway.py](examples/gateway.py) follows the routine for three orders, of which the first
-two come together. It exits with 0 only if every order got a range and every comparison an answer.
-Otherwise it says why on standard error, and exits with 1. With the server running as above:
+### What a conflict means
 
-    $ examples/gateway.py 127.0.0.1 9123
-    order 1: 1799483190980144..1799483190980677
-    order 2: 1799483190980199..1799483190980732
-    order 3: 1799483191030330..1799483191030883
-    order 1 against 2: overlap
-    order 1 against 3: before
+Either a link was false, as when more than `max_faulty` clocks were wrong, or your clock broke the
+limit on drift. **Stamps on either side of a conflict can be wrong with no warning,** even once the
+clocks have recovered, because false links that agree with each other give an ordinary stamp. Don't
+clear the conflict by unlinking, or by taking a new name. Nothing shows which links are false, so
+that only hides it.
 
-How a reading X is stamped:
+### How a reading X is stamped
 
 - The server takes your word for each link, and keeps the 4,096 of each name that arrived last.
   Repeating a kept link changes nothing, so retries are safe.
@@ -145,25 +190,12 @@ How a reading X is stamped:
 - It allows from EARLIEST + (X − RECEIVED − 1) to LATEST + (X − SENT + 1). Each end then moves
   outward by `max_drift_ppm` of the size of its bracket, rounded up to a microsecond.
 - The stamp is the range that all the links that count allow. If they share no instant, it's
-  `conflict`, which means that a link was false or your clock broke the limit on drift. If no link
-  counts, or the stamp would reach outside the protocol's times, it's `unknown`.
-
-## The config file
-
-| Field | Meaning |
-|-|-|
-| `max_faulty` | How many different clocks may be wrong within any stretch of `max_age_ms`, even if they take turns. It has to be less than half of them |
-| `max_drift_ppm` | How far a second on the server's monotonic clock, or a caller's, may be from a true one, in µs. At most 100,000 |
-| `poll_ms` | The pause between one clock's samples, 1,000 by default |
-| `max_age_ms` | A clock counts as silent once its latest sample is older than this, 10,000 by default. It's also how far a link reaches |
-| `clocks` | 1 to 32 clocks, each with a `name` and the `error_us` that it says it's within |
-
-A simulated clock reads the host's wall clock, which stands for the true time. It may have an
-`offset_us`, a `jitter_us`, a `delay_ms` and `faults`. A fault lasts from `from_s` until `until_s`
-after the server starts (by default, always), and its `effect` is `"silent"`, `{"jump_us": N}` or
-`{"drift_ppm": N}`.
+  `conflict`. If no link counts, or the stamp would reach outside the protocol's times, it's
+  `unknown`.
 
 ## What's proved, and what's only tested
+
+`stet prove --thorough` checks the proofs, and `stet test --thorough --scripts` runs the tests.
 
 "The limits hold" means that at most `max_faulty` of the samples in use were wrong when they were
 read, or have been spoiled since by drift beyond `max_drift_ppm`. A wrong sample stays in use until
@@ -172,7 +204,7 @@ Beyond the limits, the server can give a wrong answer with no warning. With `max
 that lies and falls silent, and another that tells the same lie five seconds later, outvote a right
 third one, and the range is wrong.
 
-**Proved while the limits hold,** from the stored samples to the answer:
+**These are proved while the limits hold,** from the stored samples to the answer:
 
 - The range contains the true time, and an instant that's said to have passed really has.
 - If you wait as long as `wait` says, on a clock within `max_drift_ppm`, the instant has passed,
@@ -180,8 +212,8 @@ third one, and the range is wrong.
 - Whenever `now` gives a range, each clock with a right sample in use is named as used, and never as
   excluded. If more than half of the clocks have such a sample, the server is synchronized.
 
-**Proved whether they hold or not,** also from the stored samples to the answer. Here an instant is
-*possible* if at most `max_faulty` clocks contradict it.
+**These are proved whether they hold or not,** also from the stored samples to the answer. Here an
+instant is *possible* if at most `max_faulty` clocks contradict it.
 
 - The answer goes by the `max_faulty`, `max_drift_ppm` and `max_age_ms` that were read from the
   config. A sample is widened as far as that drift calls for, rounded out to whole microseconds.
@@ -193,7 +225,7 @@ third one, and the range is wrong.
   and `excluded=` the rest. A clock that more than half of the clocks contradict is excluded.
 - Two ranges are put in order exactly when they share no instant, and never the wrong way round.
 
-**Proved of stamps,** from the kept links to the answer:
+**These are proved of stamps,** from the kept links to the answer:
 
 - Each stamp is exactly what "How a reading X is stamped" gives for its own name's kept links, in
   whatever order they came. No link changes what `now`, `passed`, `wait` or `order` says.
@@ -207,14 +239,14 @@ third one, and the range is wrong.
   Each name keeps the last 4,096, and a repeat or a refusal changes nothing. Links change only by a
   valid `link` or `unlink`, and only for its own name. No arithmetic on them overflows.
 
-**Proved of `names`,** from the kept links to the answer:
+**These are proved of `names`,** from the kept links to the answer:
 
 - The list has each kept name exactly once, with the greatest LATEST among its kept links, and has
   no other name. It's in order of TIME, and then of the names' bytes. No proof says that a name
   with an old TIME is dead.
 - It's answered whether or not the server is synchronized, and asking changes no link.
 
-**Proved from a datagram's bytes to those of its reply,** against the protocol as
+**These are proved from a datagram's bytes to those of its reply,** against the protocol as
 [src/grammar.stet](src/grammar.stet) states it:
 
 - The server tries to send one reply to each request that it handles, and none to any other
@@ -225,23 +257,28 @@ third one, and the range is wrong.
   few. 1,200 are always enough for `names`, and 400 for any other request.
 - A reply is at most three times the size of its request, and is never itself a request.
 
-**Proved of polling:** a sample holds what its clock reported, is timed from before the clock was
-asked until after it answered, and is stored for that clock alone. No reading, widened sample
-or wait overflows, whatever the config says.
+**This is proved of polling.** A sample holds what its clock reported, is timed from before the
+clock was asked until after it answered, and is stored for that clock alone. No clock's report,
+widened sample or wait overflows, whatever the config says.
 
-**Only tested:** reading the config's JSON, that every clock is polled and goes on being polled
-every `poll_ms`, the simulated clocks, the loop that hands each datagram on, that all requests share
-one store of links which lasts until the server stops, the limit of 1,200 bytes, that the longest
-list takes 3,366, and the exit codes. So no proof says that a simulated clock is right, or that the
-limits hold. Tests with generated clocks and gateways check the whole server against the true time.
-test/run.py runs the built server with 32 clocks, 15 of them lying, 16 callers at once, every name
-full, and the example gateway.
+**These are only tested,** so no proof says that a simulated clock is right, or that the limits
+hold:
+
+- The config's JSON is read correctly, and the exit codes are right.
+- The simulated clocks behave as configured, and every one goes on being polled every `poll_ms`.
+- Each datagram is handed on to be answered, unless it has over 1,200 bytes.
+- All requests share one store of links, which lasts until the server stops.
+- The longest list of names takes 3,366 bytes.
+
+Tests with generated clocks and gateways check the whole server against the true time. test/run.py
+runs the built server with 32 clocks, 15 of them lying, 16 callers at once, every name full, and the
+example gateway.
 
 **Nothing is proved of the example gateway.** test/example.py runs it against the built server, and
 test/example_drawn.py runs it through drawn troubles on a simulated clock and network.
 
-**Checked at run time:** that the config is valid, or else the server doesn't start. Also that
-there's a place for each clock's sample, and that the monotonic clock never shows a time before a
-sample in use was taken. The proofs are about runs that pass those checks. A failed one drops the
-request, or in polling ends the server. A smaller step back of that clock isn't noticed, and counts
-as drift.
+**These are checked at run time.** The config has to be valid, or else the server doesn't start.
+There has to be a place for each clock's sample. Whenever a sample is taken or used, the monotonic
+clock mustn't show a time before it. The proofs are about runs that pass those checks. A failed one
+drops the request, or in polling ends the server. A smaller step back of that clock isn't noticed,
+and counts as drift.
